@@ -1,0 +1,14 @@
+# Notes
+
+## Open questions
+- **Do query nodes count toward the budget?** They do here, since they're shown. So a path needs a budget of at least 2, and a query node that no listed path reaches isn't shown.
+- **With three or more query nodes, should joining them all come before strength?** SPEC.md says to add the path with the most strength per new node, so two closely related query nodes can use up the budget and leave a third out. That is neither "unconnected" nor "too long", so it's reported as a third case, `crowded_out`.
+- **Do edges have a direction?** Not here: a relationship is explained the same way from either end.
+
+## Rules that must always hold
+1. I'm never shown more nodes than my budget.
+2. Every node that I'm shown lies on a listed path between two of my query nodes.
+3. A node that I excluded never appears.
+4. I'm told "unconnected" only when no path exists, and "too long" only when paths exist and none fits my budget.
+5. Every listed path follows edges that I supplied, and visits no node twice.
+6. Each path brought the most strength per new node when it was chosen, so a hub doesn't displace a specific connection whose edges weigh the same.
