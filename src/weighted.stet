@@ -1,0 +1,83 @@
+// The weighted graph that questions are asked of, and the strength of a path through it.
+
+import graph { Network }
+
+// A node's number. Nodes are numbered from 0, in the order that the edges first name them.
+pub type Node = Int
+
+// An edge has no direction. A greater weight means a closer relationship.
+pub data Edge { from: Text, to: Text, weight: F64 = 1.0 }
+
+pub type GraphError = bad_weight(Edge) | total_weight_overflows(Text) | too_large
+
+GraphError is Shown {
+  fn text(self) -> Text {
+    match self {
+      :bad_weight(edge) =>
+        "the edge from {edge.from} to {edge.to} needs a finite weight above 0, not {edge.weight}"
+      :total_weight_overflows(name) => "the weights at {name} add up to more than an F64 holds"
+      :too_large => "a graph can have at most 2^30 nodes and 2^30 edges"
+    }
+  }
+}
+
+pub type Graph {
+  // A node's number is its position here.
+  internal names: Set<Text>,
+  // Keyed by `ends`. An edge's number in the network is its position here.
+  weights: Map<(Node, Node), F64>,
+  // The sum of the weights of each node's edges.
+  totals: List<F64>,
+  network: Network,
+}
+
+// Builds a graph that can answer any number of questions. Edges between the same two nodes add up.
+// An edge from a node to itself only makes that node known.
+pub fn Graph.new(edges: [Edge]) -> Graph fails GraphError {
+  var names = Set<Text>(), weights = Map<(Node, Node), F64>()
+  for edge in edges {
+    if not (edge.weight.is_finite() and edge.weight > 0.0) { fail :bad_weight(edge) }
+    from = number(edit names, edge.from)
+    to = number(edit names, edge.to)
+    if from != to { weights.get_or_insert(ends(from, to), 0.0) += edge.weight }
+  }
+
+  var totals = List.filled(names.size, 0.0)
+  for (from, to), weight in weights {
+    totals[from] += weight
+    totals[to] += weight
+  }
+
+  if totals.find_where(total => not total.is_finite()) is some(node) {
+    fail :total_weight_overflows(names.key_at(node))
+  }
+
+  network = Network.undirected(names.size, weights.keys()) else fail :too_large
+  Graph { names, weights, totals, network }
+}
+
+fn number(edit names: Set<Text>, name: Str) -> Node {
+  if names.position(name) is some(node) { return node }
+  names.add(name)
+  names.size - 1
+}
+
+fn ends(a: Node, b: Node) -> (Node, Node) { (min(a, b), max(a, b)) }
+
+internal fn Graph.neighbors(self, node: Node) -> [u32] { @network.successors(node) }
+
+internal fn Graph.weight(self, a: Node, b: Node) -> F64? { @weights.get(ends(a, b)) }
+
+// A path starts with the weight of its first edge. Each node on the way shares what arrives among
+// all of its edges by weight, so a hub passes on very little along any one of them.
+internal fn Graph.strength(self, path: [Node]) -> F64 {
+  require path.size >= 2
+
+  var strength = 1.0
+  for at in 0..path.size - 1 {
+    weight = @weight(path[at], path[at + 1]) else panic("a path follows the graph's edges")
+    strength *= if at == 0 { weight } else { weight / @totals[path[at]] }
+  }
+
+  strength
+}

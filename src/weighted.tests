@@ -1,0 +1,35 @@
+fn edge(from: Str, to: Str, weight: F64 = 1.0) -> Edge { Edge { from, to, weight } }
+
+test "edges between the same nodes add up, whichever way they point" {
+  graph = Graph.new([edge("a", "b", 2.0), edge("b", "a", 3.0), edge("b", "c")])
+  expect graph.weight(0, 1) == 5.0 and graph.weight(1, 0) == 5.0
+  expect graph.weight(0, 2) is none
+  expect graph.neighbors(1).sorted() == [0, 2]
+}
+
+test "an edge from a node to itself only makes the node known" {
+  graph = Graph.new([edge("a", "b"), edge("b", "b", 9.0), edge("b", "c"), edge("d", "d")])
+  expect graph.strength([0, 1, 2]) == 0.5
+  expect graph.names.has("d") and graph.neighbors(3).is_empty()
+}
+
+test "a path is discounted by the nodes on its way, and not by its ends" {
+  graph = Graph.new([edge("a", "b", 2.0), edge("b", "c"), edge("b", "d", 5.0), edge("a", "e", 7.0)])
+  expect graph.strength([0, 1]) == 2.0
+  expect graph.strength([0, 1, 2]) == 0.25 and graph.strength([2, 1, 0]) == 0.25
+}
+
+test "a weight has to be finite and above 0" {
+  weight = each(0.0, -1.0, F64.infinity(), 0.0 / 0.0)
+  expect Graph.new([edge("a", "b"), edge("b", "c", weight)]) fails :bad_weight(Edge { to: "c", .. })
+}
+
+test "weights whose sum overflows are refused" {
+  edges = [edge("a", "b", F64.max_value()), edge("b", "c", F64.max_value())]
+  expect Graph.new(edges) fails :total_weight_overflows("b")
+}
+
+expect Graph.new([]).names.is_empty()
+
+expect "{GraphError.bad_weight(edge("a", "b", -2.0))}"
+  == "the edge from a to b needs a finite weight above 0, not -2"
