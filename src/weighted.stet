@@ -2,6 +2,10 @@
 
 import graph { Network }
 
+// Costs are multiples of this, so that their sums are exact and equally strong paths tie, in
+// whatever order their steps come. Otherwise a search would redo its work for each rounding error.
+const cost_unit = 1.0 / F64(1 << 32)
+
 // A node's number. Nodes are numbered from 0, in the order that the edges first name them.
 pub type Node = Int
 
@@ -29,6 +33,8 @@ pub type Graph {
   // The sum of the weights of each node's edges.
   totals: List<F64>,
   network: Network,
+  // The cost of each step in `network.graph.targets`.
+  costs: List<F64>,
 }
 
 // Builds a graph that can answer any number of questions. Edges between the same two nodes add up.
@@ -53,7 +59,12 @@ pub fn Graph.new(edges: [Edge]) -> Graph fails GraphError {
   }
 
   network = Network.undirected(names.size, weights.keys()) else fail :too_large
-  Graph { names, weights, totals, network }
+  var costs = List<F64>()
+  for node, total in totals {
+    for edge in network.out_edges(node) { costs.push(cost_of(weights.value_at(edge), total)) }
+  }
+
+  Graph { names, weights, totals, network, costs }
 }
 
 fn number(edit names: Set<Text>, name: Str) -> Node {
@@ -80,4 +91,17 @@ internal fn Graph.strength(self, path: [Node]) -> F64 {
   }
 
   strength
+}
+
+// Searches add up costs, which are negated logarithms of strengths, because the strength of a long
+// path underflows. A path costs its first node's `start_cost`, plus the cost of each step.
+internal fn Graph.start_cost(self, node: Node) -> F64 { cost_of(@totals[node], 1.0) }
+
+// The cost of the step to each of a node's neighbors. None is negative.
+internal fn Graph.step_costs(self, node: Node) -> [F64] {
+  @costs[@network.graph.first_edge(node)..@network.graph.first_edge(node + 1)]
+}
+
+fn cost_of(part: F64, whole: F64) -> F64 {
+  ((whole.ln() - part.ln()) / cost_unit).round() * cost_unit
 }

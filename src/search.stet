@@ -1,0 +1,160 @@
+// Finds the path between query nodes that brings the most strength per new node.
+//
+// This is a cheapest-first search that keeps several trails to each node, since a weaker trail can
+// win by needing fewer new nodes. The hard part is that a path must have a new node. The cheapest
+// way to get one is often to step off a shown path and come back to it, which visits a node twice.
+// Remembering every node of every trail would rule that out, but takes exponential time. So a trail
+// remembers only the node that it stepped off from, and which of a few watched nodes it had passed
+// by then. If the winner still repeats a node, that node is watched too, and the search runs again.
+// No real path is ever ruled out, so the first winner with no repeat is the best one.
+
+import ./question { Question }
+import ./weighted { Graph, Node }
+
+// A walk from a query node, which may yet reach another.
+type Trail {
+  origin: Node,
+  node: Node,
+  // The position in `Search.settled` of this trail without its last step.
+  previous: Int?,
+  cost: F64,
+  new_nodes: Int,
+  // During the trail's first run of new nodes, the shown node that it stepped off from.
+  departure: Node? = none,
+  // The watched nodes that it passed before its first new node.
+  passed: List<Node> = [],
+}
+
+// No path that begins with this trail has a lower score than `bound`.
+type Candidate { bound: F64, trail: Trail }
+
+type Search {
+  graph: read Graph,
+  question: read Question,
+  shown: read Set<Node>,
+  watched: [Node],
+  queue: Heap<Candidate> = Heap(),
+  settled: List<Trail> = [],
+  // The positions in `settled` of the trails that end at each node.
+  settled_at: Map<Node, List<Int>> = Map(),
+  // The best trail so far that has reached another query node.
+  best: Candidate? = none,
+}
+
+// Returns the best path that has a node which isn't shown yet, and keeps within the budget.
+pub fn best_path(graph: Graph, question: Question, shown: Set<Node>) -> List<Node>? {
+  var watched = List<Node>()
+  loop {
+    var search = Search { graph, question, shown, watched }
+    walk = try search.best_walk()
+    repeated = first_repeated(walk) else return walk
+    watched.push(repeated)
+  }
+}
+
+fn first_repeated(walk: [Node]) -> Node? {
+  var visits = Map<Node, Int>()
+  for node in walk { visits.increment(node) }
+  walk.first_where(node => visits[node] > 1)
+}
+
+fn Search.best_walk(edit self) -> List<Node>? {
+  // A path is as strong in both directions, so none has to start at the last query node.
+  for origin in @question.query[..@question.query.size - 1] {
+    new_nodes = Int(not @shown.has(origin))
+    @extend(Trail {
+      origin,
+      node: origin,
+      previous: none,
+      cost: @graph.start_cost(origin),
+      new_nodes,
+    })
+  }
+
+  while @queue.pop(is_more_promising) is some(candidate) and @could_win(candidate.bound) {
+    if not @is_redundant(candidate.trail) { @extend(candidate.trail) }
+  }
+
+  @nodes_of((try @best).trail)
+}
+
+fn is_more_promising(a: Candidate, b: Candidate) -> Bool { a.bound < b.bound }
+
+fn Search.could_win(self, bound: F64) -> Bool { bound < (@best?.bound else F64.infinity()) }
+
+// The negated logarithm of strength per new node, so lower is better. A trail with no new node has
+// one still to come.
+fn score(cost: F64, new_nodes: Int) -> F64 { cost + F64(max(new_nodes, 1)).ln() }
+
+// Settles a trail, and tries each step from its end.
+fn Search.extend(edit self, trail: Trail) {
+  position = @settled.size
+  @settled.push(trail)
+  @settled_at.get_or_insert(trail.node, []).push(position)
+
+  costs = @graph.step_costs(trail.node)
+  for at, neighbor in @graph.neighbors(trail.node) {
+    next = @step(trail, position, neighbor, costs[at]) else continue
+    bound = score(next.cost, next.new_nodes)
+    if not @could_win(bound) { continue }
+
+    // A trail stops at a query node. A path through one is never as good as one of its two parts.
+    if @question.roles[next.node] is :ordinary {
+      @queue.push(Candidate { bound, trail: next }, is_more_promising)
+    } else if next.new_nodes > 0 {
+      @best = Candidate { bound, trail: next }
+    }
+  }
+}
+
+// The trail that goes on to `node`, if that's allowed.
+fn Search.step(self, trail: Trail, position: Int, node: Node, cost: F64) -> Trail? {
+  if @question.roles[node] is :excluded { return none }
+  if node == trail.origin or node == trail.departure or trail.passed.has(node) { return none }
+
+  is_new = not @shown.has(node)
+  new_nodes = trail.new_nodes + Int(is_new)
+  if new_nodes > @question.budget - @shown.size { return none }
+
+  var next = Trail { ..trail, node, previous: position, cost: trail.cost + cost, new_nodes }
+  if not is_new { next.departure = none }
+  if is_new and trail.new_nodes == 0 and trail.node != trail.origin { next.departure = trail.node }
+  if new_nodes == 0 and @watched.has(node) { next.passed.push(node) }
+  next
+}
+
+// Whether, however this trail goes on, a settled one could go the same way and do as well.
+fn Search.is_redundant(self, trail: Trail) -> Bool {
+  positions = @settled_at.get(trail.node) else return false
+  var other_departure: Node? = none
+  for position in positions {
+    rival = @settled[position]
+    if not rival.is_as_good_as(trail) { continue }
+    if rival.departure is none or rival.departure == trail.departure { return true }
+
+    // A run of new nodes ends at one shown node, which can't be the departure of both rivals.
+    if other_departure is not none and other_departure != rival.departure { return true }
+    other_departure = rival.departure
+  }
+
+  false
+}
+
+// Compares two trails to the same node, apart from their departures.
+fn Trail.is_as_good_as(self, other: Trail) -> Bool {
+  @origin == other.origin
+    and @cost <= other.cost
+    and @new_nodes <= other.new_nodes
+    and (@new_nodes > 0 or other.new_nodes == 0)
+    and @passed.all(node => other.passed.has(node))
+}
+
+fn Search.nodes_of(self, trail: Trail) -> List<Node> {
+  var nodes: List<Node> = [trail.node], previous = trail.previous
+  while previous is some(position) {
+    nodes.push(@settled[position].node)
+    previous = @settled[position].previous
+  }
+
+  nodes.reversed()
+}

@@ -1,0 +1,82 @@
+import random
+import ./weighted { Edge }
+
+// Nodes are named after their numbers, and 0 and 1 are the usual query.
+fn numbered(node_count: Int, edges: [(Int, Int, F64)]) -> Graph {
+  nodes = List.filled_by(node_count, node => Edge { from: "{node}", to: "{node}" })
+  Graph.new(nodes + edges.map(((from, to, weight)) => Edge { from: "{from}", to: "{to}", weight }))
+}
+
+fn best(graph: Graph, budget: Int, shown: [Node] = []) -> List<Node>? {
+  best_path(graph, Question.new(graph, ["0", "1"], budget, []), Set.of(shown))
+}
+
+test "a weaker path wins if it needs fewer new nodes" {
+  // The long way has strength 1 over 4 nodes, and the short way 0.9 over 3.
+  graph = numbered(5, [(0, 2, 4.0), (2, 3, 4.0), (3, 1, 4.0), (0, 4, 1.8), (4, 1, 1.8)])
+  expect best(graph, 9) == [0, 4, 1]
+  expect best(graph, 9, shown: [2]) == [0, 2, 3, 1]
+}
+
+test "a weak path is found when the strong one doesn't fit" {
+  graph = numbered(4, [(0, 2, 90.0), (2, 3, 90.0), (3, 1, 90.0), (0, 3, 0.1)])
+  expect best(graph, 4) == [0, 2, 3, 1]
+  expect best(graph, 3) == [0, 3, 1]
+  expect best(graph, 2) is none
+}
+
+test "a dead end or a loop off a shown path isn't a path" {
+  graph =
+    numbered(6, [(0, 2, 1.0), (2, 1, 1.0), (2, 3, 9.0), (3, 4, 9.0), (4, 2, 9.0), (2, 5, 9.0)])
+  expect best(graph, 9, shown: [0, 1, 2]) is none
+  expect best(graph, 9, shown: [0, 1, 2, 3]) is none
+}
+
+test "paths are still compared when their strengths underflow" {
+  // A ring, on which 1 is a little nearer to 0 by way of 2.
+  ring = [0] + List.filled_by(1200, at => at + 2) + [1] + List.filled_by(1210, at => at + 1202)
+  graph = numbered(
+    ring.size,
+    List.filled_by(ring.size, at => (ring[at], ring[(at + 1) % ring.size], 1.0)),
+  )
+  expect best(graph, 5000) == ring[..1202]
+}
+
+// The most strength per new node of any path that begins with `path`, found by trying them all.
+fn best_gain(graph: Graph, question: Question, shown: Set<Node>, path: List<Node>) -> F64 {
+  var most = 0.0
+  last = path[path.size - 1]
+  new_nodes = path.count(node => not shown.has(node))
+  if path.size > 1 and question.query.has(last) and 0 < new_nodes <= question.budget - shown.size {
+    most = graph.strength(path) / F64(new_nodes)
+  }
+
+  for next in graph.neighbors(last) {
+    if not path.has(next) {
+      most = max(most, best_gain(graph, question, shown, path + [Int(next)]))
+    }
+  }
+
+  most
+}
+
+test "no path beats the one that's found, whichever nodes are shown" {
+  for seed in 0..2000 {
+    var rng = random.new(seed)
+    edges =
+      List.filled_by(8 + rng.below(9), _ => (rng.below(9), rng.below(9), F64(1 << rng.below(9))))
+    graph = numbered(9, edges)
+    shown = Set.of(List.filled_by(rng.below(14), _ => rng.below(7)))
+    query = List.filled_by(2 + rng.below(2), node => "{node}")
+    question = Question.new(graph, query, shown.size + rng.below(6), [])
+
+    expected = question.query.map(node => best_gain(graph, question, shown, [node])).max()
+    var gain = 0.0
+    if best_path(graph, question, shown) is some(path) {
+      expect Set.of(path).size == path.size
+      gain = graph.strength(path) / F64(path.count(node => not shown.has(node)))
+    }
+
+    expect expected is some(most) and (gain - most).abs() <= most * 1e-8
+  }
+}
