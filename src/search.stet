@@ -41,13 +41,14 @@ type Search {
   best: Candidate? = none,
 }
 
-// Returns the best path that has a node which isn't shown yet, and keeps within the budget.
+// Returns the best path that has a node which isn't shown yet, and keeps within the budget. It runs
+// from the earlier of its query nodes to the later.
 pub fn best_path(graph: Graph, question: Question, shown: Set<Node>) -> List<Node>? {
   var watched = List<Node>()
   loop {
     var search = Search { graph, question, shown, watched }
     walk = try search.best_walk()
-    repeated = first_repeated(walk) else return walk
+    repeated = first_repeated(walk) else return in_query_order(question, walk)
     watched.push(repeated)
   }
 }
@@ -56,6 +57,11 @@ fn first_repeated(walk: [Node]) -> Node? {
   var visits = Map<Node, Int>()
   for node in walk { visits.increment(node) }
   walk.first_where(node => visits[node] > 1)
+}
+
+fn in_query_order(question: Question, path: [Node]) -> List<Node> {
+  earlier = question.query.first_where(node => path.has(node))
+  if earlier == path.first() { path } else { path.reversed() }
 }
 
 fn Search.best_walk(edit self) -> List<Node>? {

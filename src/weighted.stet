@@ -12,6 +12,9 @@ pub type Node = Int
 // An edge has no direction. A greater weight means a closer relationship.
 pub data Edge { from: Text, to: Text, weight: F64 = 1.0 }
 
+// An edge between numbered nodes.
+pub data Link { from: Node, to: Node, weight: F64 }
+
 pub type GraphError = bad_weight(Edge) | total_weight_overflows(Text) | too_large
 
 GraphError is Shown {
@@ -75,9 +78,25 @@ fn number(edit names: Set<Text>, name: Str) -> Node {
 
 fn ends(a: Node, b: Node) -> (Node, Node) { (min(a, b), max(a, b)) }
 
+internal fn Graph.name(self, node: Node) -> Text { @names.key_at(node) }
+
 internal fn Graph.neighbors(self, node: Node) -> [u32] { @network.successors(node) }
 
 internal fn Graph.weight(self, a: Node, b: Node) -> F64? { @weights.get(ends(a, b)) }
+
+// Every edge that has both ends among these nodes, from the earlier of them to the later.
+internal fn Graph.links_among(self, nodes: Set<Node>) -> List<Link> {
+  var links = List<Link>()
+  for position, from in nodes.keys() {
+    for at, to in @neighbors(from) {
+      if nodes.position(Int(to)) is some(other) and other > position {
+        links.push(Link { from, to, weight: @weights.value_at(@network.out_edges(from)[at]) })
+      }
+    }
+  }
+
+  links
+}
 
 // A path starts with the weight of its first edge. Each node on the way shares what arrives among
 // all of its edges by weight, so a hub passes on very little along any one of them.
@@ -87,10 +106,15 @@ internal fn Graph.strength(self, path: [Node]) -> F64 {
   var strength = 1.0
   for at in 0..path.size - 1 {
     weight = @weight(path[at], path[at + 1]) else panic("a path follows the graph's edges")
-    strength *= if at == 0 { weight } else { weight / @totals[path[at]] }
+    strength = if at == 0 { weight } else { share(strength, weight, @totals[path[at]]) }
   }
 
   strength
+}
+
+// Works out strength * weight / total in an order that underflows only if the result does.
+fn share(strength: F64, weight: F64, total: F64) -> F64 {
+  min(strength, weight) * (max(strength, weight) / total)
 }
 
 // Searches add up costs, which are negated logarithms of strengths, because the strength of a long

@@ -1,0 +1,71 @@
+// "a-b-c c-d=2" has edges of weight 1 from a to b and from b to c, and one of weight 2.
+fn graph_of(sketch: Str) -> Graph {
+  var edges = List<Edge>()
+  for chain in sketch.words() {
+    (names, written_weight) = chain.cut('=')
+    weight = (written_weight else "1").to_float() else panic("a weight is a number")
+    nodes = names.split('-').list()
+    for at in 1..nodes.size {
+      edges.push(Edge { from: nodes[at - 1], to: nodes[at], weight })
+    }
+  }
+
+  Graph.new(edges)
+}
+
+fn paths_of(answer: Explanation) -> Text {
+  answer.paths.map(path => path.nodes.join("-")).join(" ")
+}
+
+test "specific connections come before a shorter path through a hub" {
+  crowd = List.filled_by(50, n => "hub-{n}").join(" ")
+  graph = graph_of("a-hub-b {crowd} a-x-y-b a-z-b")
+  answer = explain(graph, ["a", "b"], 5)
+  expect paths_of(answer) == "a-z-b a-x-y-b"
+  expect answer.nodes == ["a", "z", "b", "x", "y"]
+  expect answer.paths.map(path => path.strength) == [0.5, 0.25]
+
+  // The hub is shown when there's room to spare, or nothing better fits.
+  expect paths_of(explain(graph, ["a", "b"], Int.max_value())) == "a-z-b a-x-y-b a-hub-b"
+  expect paths_of(explain(graph, ["a", "b"], 4)) == "a-z-b a-hub-b"
+}
+
+test "a path that reuses a shown node beats a stronger one that doesn't" {
+  answer = explain(graph_of("a-x-b x-y-b a-p-q-b"), ["a", "b"], 6)
+  expect paths_of(answer) == "a-x-b a-x-y-b a-p-q-b"
+  expect answer.paths[1].strength < answer.paths[2].strength
+}
+
+test "an excluded node is avoided, and its edges still count toward a hub" {
+  answer = explain(graph_of("a-x-b=9 a-y-b y-x=2"), ["a", "b"], 9, excluded: ["x"])
+  expect answer.nodes == ["a", "y", "b"]
+  expect answer.paths == [Connection { nodes: ["a", "y", "b"], strength: 0.25 }]
+}
+
+test "a weak direct link is listed as soon as both of its ends are shown" {
+  graph = graph_of("a-b=0.01 a-x-b=2 a-y-b")
+  expect paths_of(explain(graph, ["a", "b"], 4)) == "a-x-b a-b a-y-b"
+  expect paths_of(explain(graph, ["a", "b"], 2)) == "a-b"
+}
+
+test "the subgraph has every edge between its nodes" {
+  answer = explain(graph_of("a-x-b=3 a-y-b x-y=0.5 y-elsewhere"), ["a", "b"], 9)
+  expect paths_of(answer) == "a-x-b a-y-b"
+  expect answer.edges.map(edge => "{edge.from}-{edge.to}={edge.weight}").join(" ")
+    == "a-x=3 a-y=1 x-b=3 x-y=0.5 b-y=1"
+}
+
+test "paths join any two query nodes, and run in the query's order" {
+  graph = graph_of("a-x-b=4 b-y-c")
+  expect paths_of(explain(graph, ["a", "b", "c"], 5)) == "a-x-b b-y-c"
+  expect paths_of(explain(graph, ["c", "b", "a"], 5)) == "b-x-a c-y-b"
+}
+
+test "weights may be as far apart as an F64 allows" {
+  edges = [("a", "x", 1e300), ("x", "b", 1e-300), ("a", "y", 1e-301), ("y", "b", 1e300)]
+  graph = Graph.new(edges.map(((from, to, weight)) => Edge { from, to, weight }))
+  answer = explain(graph, ["a", "b"], 4)
+  expect paths_of(answer) == "a-x-b a-y-b"
+  expect (answer.paths[0].strength / 1e-300 - 1.0).abs() < 1e-9
+  expect (answer.paths[1].strength / 1e-301 - 1.0).abs() < 1e-9
+}

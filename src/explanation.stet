@@ -1,0 +1,30 @@
+// The answer to a question, with its nodes named as the caller named them.
+
+import ./question { Question }
+import ./selection { select }
+import ./weighted { Edge, Graph }
+
+pub data Explanation {
+  // The nodes to show, in the order that the paths brought them.
+  nodes: List<Text>,
+  // Every edge of the graph between those nodes, whether or not a listed path takes it.
+  edges: List<Edge>,
+  // In the order that they were chosen.
+  paths: List<Connection>,
+}
+
+// A path from one query node to a later one.
+pub data Connection { nodes: List<Text>, strength: F64 }
+
+pub fn answer(graph: Graph, question: Question) -> Explanation {
+  chosen = select(graph, question)
+  Explanation {
+    nodes: chosen.shown.keys().map(node => graph.name(node)),
+    edges: graph.links_among(chosen.shown).map(link => {
+      Edge { from: graph.name(link.from), to: graph.name(link.to), weight: link.weight }
+    }),
+    paths: chosen.paths.map(path => {
+      Connection { nodes: path.map(node => graph.name(node)), strength: graph.strength(path) }
+    }),
+  }
+}
