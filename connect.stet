@@ -4,6 +4,7 @@
 pub module
 
 import ./src/explanation
+import ./src/gaps
 import ./src/question { Question }
 import ./src/weighted
 
@@ -13,6 +14,8 @@ pub type GraphError = weighted.GraphError
 pub type QuestionError = question.QuestionError
 pub type Explanation = explanation.Explanation
 pub type Connection = explanation.Connection
+pub type Gap = gaps.Gap
+pub type Reason = gaps.Reason
 
 // Repeatedly adds the path between query nodes that brings the most strength per new node, until
 // no more fit. `budget` is the most nodes to show, counting query nodes. No path goes through an

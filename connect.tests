@@ -69,3 +69,35 @@ test "weights may be as far apart as an F64 allows" {
   expect (answer.paths[0].strength / 1e-300 - 1.0).abs() < 1e-9
   expect (answer.paths[1].strength / 1e-301 - 1.0).abs() < 1e-9
 }
+
+test "being unconnected and being too far apart are told apart, at any budget" {
+  graph = graph_of("a-x-y-b c-d")
+  answer = explain(graph, ["a", "b", "c"], each(0..4))
+  expect answer.nodes.is_empty() and answer.edges.is_empty() and answer.paths.is_empty()
+  expect answer.gaps == [
+    Gap { from: "a", to: "b", reason: :too_long(4) },
+    Gap { from: "a", to: "c", reason: :unconnected },
+    Gap { from: "b", to: "c", reason: :unconnected },
+  ]
+
+  expect "{answer.gaps[0]}" == "a and b are connected, but it takes 4 nodes to show how"
+  expect "{answer.gaps[1]}" == "a and c aren't connected"
+  expect explain(graph, ["a", "b"], 4).gaps.is_empty()
+}
+
+test "an exclusion can lengthen a connection or cut it" {
+  graph = graph_of("a-x-b a-y-z-b")
+  expect explain(graph, ["a", "b"], 3, ["x"]).gaps.map(gap => gap.reason) == [:too_long(4)]
+  expect explain(graph, ["a", "b"], 3, ["x", "z"]).gaps.map(gap => gap.reason) == [:unconnected]
+}
+
+test "a connection that lost its room to others isn't called too long" {
+  answer = explain(graph_of("a-x-b=4 a-y-b=3 b-z-c"), ["a", "b", "c"], 5)
+  expect paths_of(answer) == "a-x-b a-y-b"
+  expect answer.gaps.map(gap => gap.reason) == [:crowded_out, :crowded_out]
+  expect "{answer.gaps[1]}" == "b and c are connected, but other paths used up the budget"
+}
+
+test "query nodes that are joined by way of a third leave no gap" {
+  expect explain(graph_of("a-x-b-y-c"), ["a", "b", "c"], 5).gaps.is_empty()
+}

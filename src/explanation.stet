@@ -1,5 +1,6 @@
 // The answer to a question, with its nodes named as the caller named them.
 
+import ./gaps { Gap, find_gaps }
 import ./question { Question }
 import ./selection { select }
 import ./weighted { Edge, Graph }
@@ -11,6 +12,8 @@ pub data Explanation {
   edges: List<Edge>,
   // In the order that they were chosen.
   paths: List<Connection>,
+  // Each pair of query nodes that the subgraph doesn't join, and why.
+  gaps: List<Gap>,
 }
 
 // A path from one query node to a later one.
@@ -26,5 +29,6 @@ pub fn answer(graph: Graph, question: Question) -> Explanation {
     paths: chosen.paths.map(path => {
       Connection { nodes: path.map(node => graph.name(node)), strength: graph.strength(path) }
     }),
+    gaps: find_gaps(graph, question, chosen.shown),
   }
 }

@@ -1,6 +1,6 @@
 // The weighted graph that questions are asked of, and the strength of a path through it.
 
-import graph { Network }
+import graph { Network, UnionFind }
 
 // Costs are multiples of this, so that their sums are exact and equally strong paths tie, in
 // whatever order their steps come. Otherwise a search would redo its work for each rounding error.
@@ -96,6 +96,22 @@ internal fn Graph.links_among(self, nodes: Set<Node>) -> List<Link> {
   }
 
   links
+}
+
+// Labels each of `nodes` with a node, which is the same for those that the subgraph on `members`
+// joins.
+internal fn Graph.groups_within(self, members: Set<Node>, nodes: [Node]) -> Map<Node, Node> {
+  var joined = UnionFind.new()
+  for position, member in members.keys() {
+    for neighbor in @neighbors(member) {
+      if members.position(Int(neighbor)) is some(other) { _ = joined.union(position, other) }
+    }
+  }
+
+  Map.of(nodes, node => {
+    position = members.position(node) else return (node, node)
+    (node, members.key_at(joined.find(position)))
+  })
 }
 
 // A path starts with the weight of its first edge. Each node on the way shares what arrives among
