@@ -1,0 +1,75 @@
+// Times questions on large graphs of several shapes.
+
+import connect { Edge, Graph }
+import random
+
+fn edge(from: Int, to: Int, weight: Int) -> Edge {
+  Edge { from: "{from}", to: "{to}", weight: F64(weight) }
+}
+
+// Each node links to five earlier ones, and prefers those with many links, so hubs form.
+fn knowledge_base(node_count: Int) -> List<Edge> {
+  var rng = random.new(1), ends: List<Int> = [0], edges = List<Edge>()
+  for node in 1..node_count {
+    for _ in 0..5 {
+      target = ends[rng.below(ends.size)]
+      edges.push(edge(node, target, 1 + rng.below(9)))
+      ends.extend([node, target])
+    }
+  }
+
+  edges
+}
+
+// Its weights are powers of two below 2^spread. A spread of 1 makes a great many paths tie.
+fn grid(rows: Int, columns: Int, spread: Int) -> List<Edge> {
+  var rng = random.new(1), edges = List<Edge>()
+  for node in 0..rows * columns {
+    if node % columns > 0 { edges.push(edge(node, node - 1, 1 << rng.below(spread))) }
+    if node >= columns {
+      edges.push(edge(node, node - columns, 1 << rng.below(spread)))
+    }
+  }
+
+  edges
+}
+
+// A chain of cliques of six, each of which shares a node with the next, so loops are everywhere.
+fn cliques(count: Int, spread: Int) -> List<Edge> {
+  var rng = random.new(1), edges = List<Edge>()
+  for first in 0..5 * count by 5 {
+    for to in 1..6 {
+      for from in 0..to {
+        edges.push(edge(first + from, first + to, 1 << rng.below(spread)))
+      }
+    }
+  }
+
+  edges
+}
+
+fn time(title: Str, edges: [Edge], query: [Int], budgets: [Int]) {
+  building = Clock.monotonic()
+  graph = Graph.new(edges)
+  Console.print("{title}: {edges.size} edges, built in {Clock.monotonic() - building}")
+  for budget in budgets {
+    asking = Clock.monotonic()
+    answer = connect.explain(graph, query.map(node => "{node}"), budget)
+    Console.print(
+      "  budget {budget}: {answer.nodes.size} nodes, {answer.paths.size} paths and {answer.gaps.size} gaps in {Clock.monotonic() - asking}"
+    )
+    _ = Stdout.flush()
+  }
+}
+
+fn main() {
+  time("small knowledge base", knowledge_base(20_000), [19_998, 19_999], [20, 200])
+  time("even grid", grid(300, 300, 1), [30_100, 39_130], [60, 300])
+  time("uneven grid", grid(300, 300, 20), [30_100, 39_130], [100, 300])
+  time("even cliques", cliques(30, 1), [0, 150], [60, 200])
+  time("uneven cliques", cliques(30, 20), [0, 150], [60, 100, 200])
+  time("uneven strip", grid(60, 4, 20), [0, 239], [100, 150, 240])
+  large = knowledge_base(1_000_000)
+  time("knowledge base", large, [999_998, 999_999], [3, 20, 100])
+  time("five query nodes", large, [500, 5_000, 50_000, 500_000, 999_999], [30])
+}
