@@ -8,6 +8,7 @@
 // by then. If the winner still repeats a node, that node is watched too, and the search runs again.
 // No real path is ever ruled out, so the first winner with no repeat is the best one.
 
+import ./guide { Guide }
 import ./question { Question }
 import ./weighted { Graph, Node }
 
@@ -31,6 +32,7 @@ type Candidate { bound: F64, trail: Trail }
 type Search {
   graph: read Graph,
   question: read Question,
+  guide: read Guide,
   shown: read Set<Node>,
   watched: [Node],
   queue: Heap<Candidate> = Heap(),
@@ -43,10 +45,10 @@ type Search {
 
 // Returns the best path that has a node which isn't shown yet, and keeps within the budget. It runs
 // from the earlier of its query nodes to the later.
-pub fn best_path(graph: Graph, question: Question, shown: Set<Node>) -> List<Node>? {
+pub fn best_path(graph: Graph, question: Question, guide: Guide, shown: Set<Node>) -> List<Node>? {
   var watched = List<Node>()
   loop {
-    var search = Search { graph, question, shown, watched }
+    var search = Search { graph, question, guide, shown, watched }
     walk = try search.best_walk()
     repeated = first_repeated(walk) else return in_query_order(question, walk)
     watched.push(repeated)
@@ -101,7 +103,8 @@ fn Search.extend(edit self, trail: Trail) {
   costs = @graph.step_costs(trail.node)
   for at, neighbor in @graph.neighbors(trail.node) {
     next = @step(trail, position, neighbor, costs[at]) else continue
-    bound = score(next.cost, next.new_nodes)
+    cost_to_finish = @guide.cost_to_finish(next.node, next.origin) else continue
+    bound = score(next.cost + cost_to_finish, next.new_nodes)
     if not @could_win(bound) { continue }
 
     // A trail stops at a query node. A path through one is never as good as one of its two parts.

@@ -8,7 +8,8 @@ fn numbered(node_count: Int, edges: [(Int, Int, F64)]) -> Graph {
 }
 
 fn best(graph: Graph, budget: Int, shown: [Node] = []) -> List<Node>? {
-  best_path(graph, Question.new(graph, ["0", "1"], budget, []), Set.of(shown))
+  question = Question.new(graph, ["0", "1"], budget, [])
+  best_path(graph, question, Guide.new(graph, question), Set.of(shown))
 }
 
 test "a weaker path wins if it needs fewer new nodes" {
@@ -72,7 +73,7 @@ test "no path beats the one that's found, whichever nodes are shown" {
 
     expected = question.query.map(node => best_gain(graph, question, shown, [node])).max()
     var gain = 0.0
-    if best_path(graph, question, shown) is some(path) {
+    if best_path(graph, question, Guide.new(graph, question), shown) is some(path) {
       expect Set.of(path).size == path.size
       gain = graph.strength(path) / F64(path.count(node => not shown.has(node)))
     }

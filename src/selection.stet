@@ -1,5 +1,6 @@
 // Chooses paths one after another, until no more fit the budget.
 
+import ./guide { Guide }
 import ./question { Question }
 import ./search
 import ./weighted { Graph, Node }
@@ -11,8 +12,9 @@ pub type Selection {
 }
 
 pub fn select(graph: Graph, question: Question) -> Selection {
+  guide = Guide.new(graph, question)
   var selection = Selection {}
-  while search.best_path(graph, question, selection.shown) is some(path) {
+  while search.best_path(graph, question, guide, selection.shown) is some(path) {
     selection.add(path)
     for link in direct_links(graph, question, selection.shown) {
       if not selection.paths.has(link) { selection.add(link) }

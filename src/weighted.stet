@@ -36,8 +36,9 @@ pub type Graph {
   // The sum of the weights of each node's edges.
   totals: List<F64>,
   network: Network,
-  // The cost of each step in `network.graph.targets`.
-  costs: List<F64>,
+  // The cost of the step to each of `network.graph.targets`, and of the step back.
+  outward_costs: List<F64>,
+  inward_costs: List<F64>,
 }
 
 // Builds a graph that can answer any number of questions. Edges between the same two nodes add up.
@@ -62,12 +63,16 @@ pub fn Graph.new(edges: [Edge]) -> Graph fails GraphError {
   }
 
   network = Network.undirected(names.size, weights.keys()) else fail :too_large
-  var costs = List<F64>()
+  var outward_costs = List<F64>(), inward_costs = List<F64>()
   for node, total in totals {
-    for edge in network.out_edges(node) { costs.push(cost_of(weights.value_at(edge), total)) }
+    for at, neighbor in network.successors(node) {
+      weight = weights.value_at(network.out_edges(node)[at])
+      outward_costs.push(cost_of(weight, total))
+      inward_costs.push(cost_of(weight, totals[neighbor]))
+    }
   }
 
-  Graph { names, weights, totals, network, costs }
+  Graph { names, weights, totals, network, outward_costs, inward_costs }
 }
 
 fn number(edit names: Set<Text>, name: Str) -> Node {
@@ -139,7 +144,12 @@ internal fn Graph.start_cost(self, node: Node) -> F64 { cost_of(@totals[node], 1
 
 // The cost of the step to each of a node's neighbors. None is negative.
 internal fn Graph.step_costs(self, node: Node) -> [F64] {
-  @costs[@network.graph.first_edge(node)..@network.graph.first_edge(node + 1)]
+  @outward_costs[@network.graph.first_edge(node)..@network.graph.first_edge(node + 1)]
+}
+
+// The cost of the step from each of a node's neighbors.
+internal fn Graph.arrival_costs(self, node: Node) -> [F64] {
+  @inward_costs[@network.graph.first_edge(node)..@network.graph.first_edge(node + 1)]
 }
 
 fn cost_of(part: F64, whole: F64) -> F64 {
