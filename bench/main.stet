@@ -70,7 +70,7 @@ fn main() {
   time("uneven cliques", cliques(30, 20), [0, 150], [60, 100, 200])
   time("uneven strip", grid(60, 4, 20), [0, 239], [100, 150, 240])
   large = knowledge_base(1_000_000)
-  time("knowledge base", large, [999_998, 999_999], [3, 20, 100])
+  time("knowledge base", large, [999_998, 999_999], [5, 20, 100])
   time("two leaves of one hub", large + [edge(-1, 0, 1), edge(-2, 0, 1)], [-1, -2], [20])
   time("five query nodes", large, [500, 5_000, 50_000, 500_000, 999_999], [30])
 }

@@ -8,7 +8,7 @@
 // by then. If the winner still repeats a node, that node is watched too, and the search runs again.
 // No real path is ever ruled out, so the first winner with no repeat is the best one.
 
-import ./guide { Guide }
+import ./guide { Guide, Lookahead }
 import ./question { Question }
 import ./weighted { Graph, Node }
 
@@ -34,7 +34,12 @@ type Search {
   question: read Question,
   guide: read Guide,
   shown: read Set<Node>,
-  watched: [Node],
+  // How many trails to hold before looking ahead. That takes several passes over the graph, which
+  // few searches need. Without it, one between two leaves of a hub would try every trail that leads
+  // away from the hub, since the guide expects each to come back.
+  patience: Int,
+  lookahead: Lookahead? = none,
+  watched: List<Node> = [],
   queue: Heap<Candidate> = Heap(),
   settled: List<Trail> = [],
   // The positions in `settled` of the trails that end at each node.
@@ -46,12 +51,14 @@ type Search {
 // Returns the best path that has a node which isn't shown yet, and keeps within the budget. It runs
 // from the earlier of its query nodes to the later.
 pub fn best_path(graph: Graph, question: Question, guide: Guide, shown: Set<Node>) -> List<Node>? {
-  var watched = List<Node>()
+  Search { graph, question, guide, shown, patience: graph.names.size }.run()
+}
+
+fn Search.run(take self) -> List<Node>? {
   loop {
-    var search = Search { graph, question, guide, shown, watched }
-    walk = try search.best_walk()
-    repeated = first_repeated(walk) else return in_query_order(question, walk)
-    watched.push(repeated)
+    walk = try @best_walk()
+    repeated = first_repeated(walk) else return in_query_order(@question, walk)
+    @watched.push(repeated)
   }
 }
 
@@ -67,23 +74,32 @@ fn in_query_order(question: Question, path: [Node]) -> List<Node> {
 }
 
 fn Search.best_walk(edit self) -> List<Node>? {
-  // A path is as strong in both directions, so none has to start at the last query node.
-  for origin in @question.query[..@question.query.size - 1] {
-    new_nodes = Int(not @shown.has(origin))
-    @extend(Trail {
-      origin,
-      node: origin,
-      previous: none,
-      cost: @graph.start_cost(origin),
-      new_nodes,
-    })
-  }
-
+  @start()
   while @queue.pop(is_more_promising) is some(candidate) and @could_win(candidate.bound) {
     if not @is_redundant(candidate.trail) { @extend(candidate.trail) }
+    if @lookahead is none and @settled.size + @queue.size > @patience {
+      @lookahead = @guide.look_ahead(@graph, @question, @shown)
+      @start()
+    }
   }
 
   @nodes_of((try @best).trail)
+}
+
+// Forgets every trail, and sets out from the query nodes.
+fn Search.start(edit self) {
+  @queue.clear()
+  @settled.clear()
+  @settled_at.clear()
+  @best = none
+
+  // A path is as strong in both directions, so none has to start at the last query node.
+  for at in 0..@question.query.size - 1 {
+    origin = @question.query[at]
+    cost = @graph.start_cost(origin)
+    new_nodes = Int(not @shown.has(origin))
+    @extend(Trail { origin, node: origin, previous: none, cost, new_nodes })
+  }
 }
 
 fn is_more_promising(a: Candidate, b: Candidate) -> Bool { a.bound < b.bound }
@@ -94,6 +110,22 @@ fn Search.could_win(self, bound: F64) -> Bool { bound < (@best?.bound else F64.i
 // one still to come.
 fn score(cost: F64, new_nodes: Int) -> F64 { cost + F64(max(new_nodes, 1)).ln() }
 
+fn Search.room(self) -> Int { @question.budget - @shown.size }
+
+// The lowest score that a trail could finish with, or none if it can't finish.
+fn Search.bound(self, trail: Trail) -> F64? {
+  var cost_to_finish = try @guide.least(trail.node, trail.origin), new_nodes = trail.new_nodes
+  if @lookahead is some(ahead) and not @shown.has(trail.node) {
+    barred = trail.departure else trail.origin
+    cost_to_finish = max(cost_to_finish, try ahead.costs.least(trail.node, barred))
+    from_here = try ahead.new_nodes.least(trail.node, barred)
+    new_nodes += (from_here.to_int() else panic("it's a count of nodes")) - 1
+    if new_nodes > @room() { return none }
+  }
+
+  score(trail.cost + cost_to_finish, new_nodes)
+}
+
 // Settles a trail, and tries each step from its end.
 fn Search.extend(edit self, trail: Trail) {
   position = @settled.size
@@ -103,8 +135,7 @@ fn Search.extend(edit self, trail: Trail) {
   costs = @graph.step_costs(trail.node)
   for at, neighbor in @graph.neighbors(trail.node) {
     next = @step(trail, position, neighbor, costs[at]) else continue
-    cost_to_finish = @guide.cost_to_finish(next.node, next.origin) else continue
-    bound = score(next.cost + cost_to_finish, next.new_nodes)
+    bound = @bound(next) else continue
     if not @could_win(bound) { continue }
 
     // A trail stops at a query node. A path through one is never as good as one of its two parts.
@@ -123,7 +154,7 @@ fn Search.step(self, trail: Trail, position: Int, node: Node, cost: F64) -> Trai
 
   is_new = not @shown.has(node)
   new_nodes = trail.new_nodes + Int(is_new)
-  if new_nodes > @question.budget - @shown.size { return none }
+  if new_nodes > @room() { return none }
 
   var next = Trail { ..trail, node, previous: position, cost: trail.cost + cost, new_nodes }
   if not is_new { next.departure = none }

@@ -43,6 +43,19 @@ test "paths are still compared when their strengths underflow" {
   expect best(graph, 5000) == ring[..1202]
 }
 
+test "a search between two leaves of a hub gives up on the rest of the graph" {
+  wheel = List
+    .filled_by(200, at => [(2, 3 + at, 1.0), (3 + at, 3 + (at + 1) % 200, 1.0)])
+    .flat_map(pair => pair)
+  graph = numbered(203, wheel + [(0, 2, 1.0), (1, 2, 1.0)])
+  question = Question.new(graph, ["0", "1"], 20, [])
+  guide = Guide.new(graph, question)
+  shown = Set.of([0, 1, 2])
+  var search = Search { graph, question, guide, shown, patience: 10 }
+  expect search.best_walk() is none
+  expect search.settled.map(trail => trail.node) == [0, 2]
+}
+
 // The most strength per new node of any path that begins with `path`, found by trying them all.
 fn best_gain(graph: Graph, question: Question, shown: Set<Node>, path: List<Node>) -> F64 {
   var most = 0.0
@@ -62,7 +75,8 @@ fn best_gain(graph: Graph, question: Question, shown: Set<Node>, path: List<Node
 }
 
 test "no path beats the one that's found, whichever nodes are shown" {
-  for seed in 0..2000 {
+  patience = each(0, Int.max_value())
+  for seed in 0..4000 {
     var rng = random.new(seed)
     edges =
       List.filled_by(8 + rng.below(9), _ => (rng.below(9), rng.below(9), F64(1 << rng.below(9))))
@@ -73,7 +87,9 @@ test "no path beats the one that's found, whichever nodes are shown" {
 
     expected = question.query.map(node => best_gain(graph, question, shown, [node])).max()
     var gain = 0.0
-    if best_path(graph, question, Guide.new(graph, question), shown) is some(path) {
+    guide = Guide.new(graph, question)
+    search = Search { graph, question, guide, shown, patience }
+    if search.run() is some(path) {
       expect Set.of(path).size == path.size
       gain = graph.strength(path) / F64(path.count(node => not shown.has(node)))
     }
