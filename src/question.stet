@@ -21,25 +21,39 @@ QuestionError is Shown {
 
 pub type Role = query | excluded | ordinary
 
-pub data Question {
+pub type Question {
   // In the caller's order, without repeats.
-  query: List<Node>,
+  pub readonly query: List<Node>,
   // One for each node of the graph.
-  roles: List<Role>,
-  budget: Int,
+  pub readonly roles: List<Role>,
+  pub readonly budget: Int,
 }
+  claim @budget >= 0
+  claim every node in @query { @roles.get(node) == :query }
 
 pub fn Question.new(graph: Graph, query: [Text], budget: Int, excluded: [Text]) -> Question
     fails QuestionError {
+  claim if succeeds {
+    result.budget == budget and roles_match(result.roles, graph, query, excluded)
+  }
+
   if budget < 0 { fail :negative_budget }
 
   var roles = List.filled(graph.names.size, Role.ordinary)
-  for name in excluded {
+  for at, name in excluded {
+    invariant roles.size == graph.names.size
+    invariant every node, role in roles {
+      role is not :query and (role is :excluded) == excluded[..at].has(graph.name(node))
+    }
+
     if graph.names.position(name) is some(node) { roles[node] = :excluded }
   }
 
   var nodes = List<Node>()
   for name in query {
+    invariant roles_match(roles, graph, query, excluded)
+    invariant every node in nodes { roles.get(node) == :query }
+
     // Calling an unknown node "unconnected" would pass off a misspelling as a finding.
     node = graph.names.position(name) else fail :unknown_query_node(name)
     match roles[node] {
@@ -54,4 +68,27 @@ pub fn Question.new(graph: Graph, query: [Text], budget: Int, excluded: [Text]) 
 
   if nodes.size < 2 { fail :too_few_query_nodes }
   Question { query: nodes, roles, budget }
+}
+
+// Whether the roles say no more than the caller's query did, and exactly what was excluded.
+pub spec fn roles_match(roles: [Role], graph: Graph, query: [Text], excluded: [Text]) -> Bool {
+  roles.size == graph.names.size and every node, role in roles {
+    (role is :excluded) == excluded.has(graph.name(node))
+      and (role is not :query or query.has(graph.name(node)))
+  }
+}
+
+pub spec fn Question.asks_about(self, node: Node) -> Bool { @roles.get(node) == :query }
+
+pub spec fn Question.allows(self, node: Node) -> Bool {
+  @roles.get(node) is some(role) and role is not :excluded
+}
+
+// Whether a path joins two different query nodes, and has no excluded node.
+pub spec fn Question.admits(self, path: [Node]) -> Bool {
+  path.size >= 2
+    and @asks_about(path[0])
+    and @asks_about(path[path.size - 1])
+    and path[0] != path[path.size - 1]
+    and every node in path { @allows(node) }
 }

@@ -51,10 +51,14 @@ type Search {
 // Returns the best path that has a node which isn't shown yet, and keeps within the budget. It runs
 // from the earlier of its query nodes to the later.
 pub fn best_path(graph: Graph, question: Question, guide: Guide, shown: Set<Node>) -> List<Node>? {
+  claim if result is some(path) { can_add(question, shown, path) }
+
   Search { graph, question, guide, shown, patience: graph.names.size }.run()
 }
 
 fn Search.run(take self) -> List<Node>? {
+  claim if result is some(path) { can_add(old @question, old @shown, path) }
+
   loop {
     walk = try @best_walk()
     repeated = first_repeated(walk) else return in_query_order(@question, walk)
@@ -74,8 +78,12 @@ fn in_query_order(question: Question, path: [Node]) -> List<Node> {
 }
 
 fn Search.best_walk(edit self) -> List<Node>? {
+  claim if result is some(path) { can_add(@question, @shown, path) }
+
   @start()
   while @queue.pop(is_more_promising) is some(candidate) and @could_win(candidate.bound) {
+    invariant @is_sound()
+
     if not @is_redundant(candidate.trail) { @extend(candidate.trail) }
     if @lookahead is none and @settled.size + @queue.size > @patience {
       @lookahead = @guide.look_ahead(@graph, @question, @shown)
@@ -88,6 +96,8 @@ fn Search.best_walk(edit self) -> List<Node>? {
 
 // Forgets every trail, and sets out from the query nodes.
 fn Search.start(edit self) {
+  claim @is_sound()
+
   @queue.clear()
   @settled.clear()
   @settled_at.clear()
@@ -95,6 +105,8 @@ fn Search.start(edit self) {
 
   // A path is as strong in both directions, so none has to start at the last query node.
   for at in 0..@question.query.size - 1 {
+    invariant @is_sound()
+
     origin = @question.query[at]
     cost = @graph.start_cost(origin)
     new_nodes = Int(not @shown.has(origin))
@@ -128,12 +140,17 @@ fn Search.bound(self, trail: Trail) -> F64? {
 
 // Settles a trail, and tries each step from its end.
 fn Search.extend(edit self, trail: Trail) {
+  proved require @is_sound(), @is_traceable(trail)
+  claim @is_sound()
+
   position = @settled.size
   @settled.push(trail)
   @settled_at.get_or_insert(trail.node, []).push(position)
 
   costs = @graph.step_costs(trail.node)
   for at, neighbor in @graph.neighbors(trail.node) {
+    invariant @is_sound()
+
     next = @step(trail, position, neighbor, costs[at]) else continue
     bound = @bound(next) else continue
     if not @could_win(bound) { continue }
@@ -149,6 +166,16 @@ fn Search.extend(edit self, trail: Trail) {
 
 // The trail that goes on to `node`, if that's allowed.
 fn Search.step(self, trail: Trail, position: Int, node: Node, cost: F64) -> Trail? {
+  claim if result is some(next) {
+    next.node == node
+      and next.origin == trail.origin
+      and next.previous == position
+      and @question.allows(node)
+      and node != trail.origin
+      and next.new_nodes == trail.new_nodes + Int(not @shown.has(node))
+      and next.new_nodes <= @room()
+  }
+
   if @question.roles[node] is :excluded { return none }
   if node == trail.origin or node == trail.departure or trail.passed.has(node) { return none }
 
@@ -190,11 +217,58 @@ fn Trail.is_as_good_as(self, other: Trail) -> Bool {
 }
 
 fn Search.nodes_of(self, trail: Trail) -> List<Node> {
+  proved require @is_sound(), @is_finished(trail)
+  claim can_add(@question, @shown, result)
+
   var nodes: List<Node> = [trail.node], previous = trail.previous
   while previous is some(position) {
+    invariant nodes.size >= 1 and nodes[0] == trail.node
+    invariant every node in nodes { @question.allows(node) }
+    invariant if previous is some(at) {
+      0 <= at < @settled.size
+        and @settled[at].origin == trail.origin
+        and count_new(@shown, nodes) + @settled[at].new_nodes == trail.new_nodes
+    } else {
+      nodes[nodes.size - 1] == trail.origin and count_new(@shown, nodes) == trail.new_nodes
+    }
+
     nodes.push(@settled[position].node)
     previous = @settled[position].previous
   }
 
   nodes.reversed()
+}
+
+// The claims above are written in these terms.
+
+pub spec fn count_new(shown: Set<Node>, path: [Node]) -> Int {
+  path.count(node => not shown.has(node))
+}
+
+pub spec fn can_add(question: Question, shown: Set<Node>, path: [Node]) -> Bool {
+  question.admits(path) and shown.size + count_new(shown, path) <= question.budget
+}
+
+spec fn Search.is_sound(self) -> Bool {
+  (every trail in @settled { @is_traceable(trail) })
+    and (every candidate in @queue.items() { @is_traceable(candidate.trail) })
+    and if @best is some(best) { @is_finished(best.trail) } else { true }
+}
+
+// Whether a trail's origin and count of new nodes agree with the trail that it extends.
+spec fn Search.is_traceable(self, trail: Trail) -> Bool {
+  earlier = trail.new_nodes - Int(not @shown.has(trail.node))
+  @question.allows(trail.node) and @question.asks_about(trail.origin) and match trail.previous {
+    none => trail.node == trail.origin and earlier == 0
+    some(at) => 0 <= at < @settled.size
+      and @settled[at].origin == trail.origin
+      and @settled[at].new_nodes == earlier
+  }
+}
+
+spec fn Search.is_finished(self, trail: Trail) -> Bool {
+  @is_traceable(trail)
+    and @question.asks_about(trail.node)
+    and trail.node != trail.origin
+    and @shown.size + trail.new_nodes <= @question.budget
 }
