@@ -22,5 +22,40 @@ pub type Reason = gaps.Reason
 // `excluded` node.
 pub fn explain(graph: Graph, query: [Text], budget: Int, excluded: [Text] = []) -> Explanation
     fails QuestionError {
+  claim if succeeds { result.nodes.size <= budget }
+
+  // The nodes that are shown are exactly those on the listed paths.
+  claim if succeeds {
+    every node in result.nodes {
+      any path in result.paths { path.nodes.has(node) }
+    }
+  }
+
+  claim if succeeds {
+    every path in result.paths {
+      every node in path.nodes { result.nodes.has(node) }
+    }
+  }
+
+  // Each path runs between two different query nodes.
+  claim if succeeds {
+    every path in result.paths {
+      path.nodes.first() is some(first)
+        and path.nodes.last() is some(last)
+        and first != last
+        and query.has(first)
+        and query.has(last)
+    }
+  }
+
+  // An excluded node isn't shown, so it isn't on a path or an edge either.
+  claim if succeeds {
+    every node in result.nodes { not excluded.has(node) }
+  }
+
+  claim if succeeds {
+    every edge in result.edges { result.nodes.has(edge.from) and result.nodes.has(edge.to) }
+  }
+
   explanation.answer(graph, Question.new(graph, query, budget, excluded))
 }

@@ -3,7 +3,7 @@
 import ./gaps { Gap, find_gaps }
 import ./question { Question }
 import ./selection { select }
-import ./weighted { Edge, Graph }
+import ./weighted { Edge, Graph, Node }
 
 pub data Explanation {
   // The nodes to show, in the order that the paths brought them.
@@ -26,9 +26,15 @@ pub fn answer(graph: Graph, question: Question) -> Explanation {
     edges: graph.links_among(chosen.shown).map(link => {
       Edge { from: graph.name(link.from), to: graph.name(link.to), weight: link.weight }
     }),
-    paths: chosen.paths.map(path => {
-      Connection { nodes: path.map(node => graph.name(node)), strength: graph.strength(path) }
-    }),
+    paths: chosen.paths.map(path => connection(graph, path)),
     gaps: find_gaps(graph, question, chosen.shown),
   }
+}
+
+fn connection(graph: Graph, path: [Node]) -> Connection {
+  claim result.nodes.size == path.size
+  claim every at, node in path { result.nodes[at] == graph.name(node) }
+  claim if path.first() != path.last() { result.nodes.first() != result.nodes.last() }
+
+  Connection { nodes: path.map(node => graph.name(node)), strength: graph.strength(path) }
 }

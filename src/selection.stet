@@ -10,13 +10,27 @@ pub type Selection {
   pub readonly shown: Set<Node> = Set(),
   pub readonly paths: List<List<Node>> = [],
 }
+  claim every node in @shown {
+    any path in @paths { path.has(node) }
+  }
+  claim every path in @paths {
+    every node in path { @shown.has(node) }
+  }
 
 pub fn select(graph: Graph, question: Question) -> Selection {
+  claim result.obeys(question)
+
   guide = Guide.new(graph, question)
   var selection = Selection {}
   while search.best_path(graph, question, guide, selection.shown) is some(path) {
+    invariant selection.obeys(question)
+
     selection.add(path)
-    for link in direct_links(graph, question, selection.shown) {
+    links = direct_links(graph, question, selection.shown)
+    for link in links {
+      invariant selection.obeys(question)
+      invariant every other in links { search.count_new(selection.shown, other) == 0 }
+
       if not selection.paths.has(link) { selection.add(link) }
     }
   }
@@ -25,13 +39,23 @@ pub fn select(graph: Graph, question: Question) -> Selection {
 }
 
 fn Selection.add(edit self, path: [Node]) {
-  @shown.extend(path)
+  claim @shown.size <= old @shown.size + search.count_new(old @shown, path)
+  claim every node in old @shown { @shown.has(node) }
+  claim @paths == old @paths + [path]
+
+  for node in path { @shown.add(node) }
   @paths.push(path)
 }
 
 // The edges between shown query nodes, strongest first. They need no new node, so the search passes
 // over them, but an explanation that left out a direct link would mislead.
 fn direct_links(graph: Graph, question: Question, shown: Set<Node>) -> List<List<Node>> {
+  claim every link in result { question.admits(link) and search.count_new(shown, link) == 0 }
+
   query = Set.of(question.query.filter(node => shown.has(node)))
   graph.links_among(query).sorted_by(link => -link.weight).map(link => [link.from, link.to])
+}
+
+pub spec fn Selection.obeys(self, question: Question) -> Bool {
+  @shown.size <= question.budget and every path in @paths { question.admits(path) }
 }

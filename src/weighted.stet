@@ -83,7 +83,11 @@ fn number(edit names: Set<Text>, name: Str) -> Node {
 
 fn ends(a: Node, b: Node) -> (Node, Node) { (min(a, b), max(a, b)) }
 
-internal fn Graph.name(self, node: Node) -> Text { @names.key_at(node) }
+internal fn Graph.name(self, node: Node) -> Text {
+  claim @names.position(result) == node
+
+  @names.key_at(node)
+}
 
 internal fn Graph.neighbors(self, node: Node) -> [u32] { @network.successors(node) }
 
@@ -91,6 +95,10 @@ internal fn Graph.weight(self, a: Node, b: Node) -> F64? { @weights.get(ends(a, 
 
 // Every edge that has both ends among these nodes, from the earlier of them to the later.
 internal fn Graph.links_among(self, nodes: Set<Node>) -> List<Link> {
+  claim every link in result {
+    nodes.has(link.from) and nodes.has(link.to) and link.from != link.to
+  }
+
   var links = List<Link>()
   for position, from in nodes.keys() {
     for at, to in @neighbors(from) {
