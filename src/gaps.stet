@@ -1,5 +1,7 @@
 // Says why two query nodes aren't joined in the subgraph that's shown.
 
+part proofs/gaps
+
 import ./question { Question }
 import ./weighted { Graph, Node }
 
@@ -50,17 +52,54 @@ fn reason_for(shortest: Int?, budget: Int) -> Reason {
 
 // For each node, the fewest nodes on a path to it from `start` that avoids the excluded ones.
 fn shortest_path_sizes(graph: Graph, question: Question, start: Node) -> List<Int?> {
-  var sizes = List<Int?>.filled(question.roles.size, none), queue = Deque<(Node, Int)>()
-  sizes[start] = 1
-  queue.push_back((start, 1))
-  while queue.pop_front() is some((node, size)) {
-    for next in graph.neighbors(node) {
+  claim is_complete(graph, question, result) and result.get(start) == some(some(1))
+
+  var sizes = List<Int?>.filled(question.roles.size, none), frontier: List<Node> = [start], size = 1
+  sizes[start] = size
+  while not frontier.is_empty() {
+    invariant sizes.size == question.roles.size and sizes[start] == 1
+    invariant every node, found in sizes {
+      if found is some(n) {
+        n <= size
+          and ((n == size and frontier.has(node)) or is_expanded(graph, question, sizes, node, n))
+      }
+    }
+
+    frontier = expand(graph, question, frontier, size + 1, edit sizes)
+    size += 1
+  }
+
+  sizes
+}
+
+// Gives `size` to each neighbor of the frontier that has none yet, and returns those neighbors.
+fn expand(
+  graph: Graph,
+  question: Question,
+  frontier: [Node],
+  size: Int,
+  edit sizes: List<Int?>,
+) -> List<Node> {
+  claim only_filled(old sizes, sizes, result, size)
+  claim has_seen_around(graph, question, sizes, frontier)
+
+  var reached = List<Node>()
+  for done, node in frontier {
+    invariant only_filled(old sizes, sizes, reached, size)
+    invariant has_seen_around(graph, question, sizes, frontier[..done])
+
+    neighbors = graph.neighbors(node)
+    for at, next in neighbors {
+      invariant only_filled(old sizes, sizes, reached, size)
+      invariant has_seen_around(graph, question, sizes, frontier[..done])
+      invariant every seen in neighbors[..at] { is_seen(question, sizes, seen) }
+
       if sizes[next] is none and question.roles[next] is not :excluded {
-        sizes[next] = size + 1
-        queue.push_back((Int(next), size + 1))
+        sizes[next] = size
+        reached.push(next)
       }
     }
   }
 
-  sizes
+  reached
 }

@@ -89,7 +89,17 @@ internal fn Graph.name(self, node: Node) -> Text {
   @names.key_at(node)
 }
 
-internal fn Graph.neighbors(self, node: Node) -> [u32] { @network.successors(node) }
+internal fn Graph.neighbors(self, node: Node) -> [u32] {
+  claim every to: u32 {
+    if @has_edge(node, to) { result.has(to) }
+  }
+
+  @network.successors(node)
+}
+
+internal spec fn Graph.has_edge(self, from: Node, to: u32) -> Bool {
+  @network.graph.has_edge(from, to)
+}
 
 internal fn Graph.weight(self, a: Node, b: Node) -> F64? { @weights.get(ends(a, b)) }
 
