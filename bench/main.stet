@@ -64,6 +64,7 @@ fn time(title: Str, edges: [Edge], query: [Int], budgets: [Int]) {
 
 fn main() {
   time("small knowledge base", knowledge_base(20_000), [19_998, 19_999], [20, 200])
+  time("300 query nodes", knowledge_base(20_000), List.filled_by(300, node => node), [100, 500])
   time("even grid", grid(300, 300, 1), [30_100, 39_130], [60, 300])
   time("uneven grid", grid(300, 300, 20), [30_100, 39_130], [100, 300])
   time("even cliques", cliques(30, 1), [0, 150], [60, 200])

@@ -25,13 +25,15 @@ pub fn select(graph: Graph, question: Question) -> Selection {
   while search.best_path(graph, question, guide, selection.shown) is some(path) {
     invariant selection.obeys(question)
 
+    shown_before = selection.shown
     selection.add(path)
     links = direct_links(graph, question, selection.shown)
     for link in links {
       invariant selection.obeys(question)
       invariant every other in links { search.count_new(selection.shown, other) == 0 }
 
-      if not selection.paths.has(link) { selection.add(link) }
+      is_listed = link == path or link.all(node => shown_before.has(node))
+      if not is_listed { selection.add(link) }
     }
   }
 
