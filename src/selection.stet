@@ -25,15 +25,15 @@ pub fn select(graph: Graph, question: Question) -> Selection {
   while search.best_path(graph, question, guide, selection.shown) is some(path) {
     invariant selection.obeys(question)
 
-    shown_before = selection.shown
+    new_nodes = path.filter(node => not selection.shown.has(node))
     selection.add(path)
     links = direct_links(graph, question, selection.shown)
     for link in links {
       invariant selection.obeys(question)
       invariant every other in links { search.count_new(selection.shown, other) == 0 }
 
-      is_listed = link == path or link.all(node => shown_before.has(node))
-      if not is_listed { selection.add(link) }
+      // A link with no new end was listed in an earlier round.
+      if link != path and link.any(node => new_nodes.has(node)) { selection.add(link) }
     }
   }
 
