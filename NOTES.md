@@ -11,4 +11,16 @@
 3. A node that I excluded never appears.
 4. I'm told "unconnected" only when no path exists, and "too long" only when paths exist and none fits my budget.
 5. Every listed path follows edges that I supplied, and visits no node twice.
-6. Each path brought the most strength per new node when it was chosen, so a hub doesn't displace a specific connection whose edges weigh the same.
+6. Each path brought the most strength per new node when it was chosen, with steps through hubs discounted.
+
+## Other rules
+- Names are compared exactly, so case and spacing matter.
+- Edges between the same two nodes add up, whichever way they point, and come back as one edge.
+- An edge from a node to itself has no effect on strength. It makes the node known, so a node with no other edges is then `unconnected` and not an error.
+- A repeated query node counts once. An excluded name that isn't in the graph is ignored.
+- Edges to excluded nodes still count toward a node's total weight, so a path is as strong in every question.
+- Paths and gaps run from the earlier query node to the later.
+- Direct edges that become free to list at the same time are listed strongest first.
+- A hub is discounted and not banned, so it's shown if there's room to spare or nothing better fits.
+- Ties go either way, but the same input gets the same answer. Strengths are compared to about one part in 10^9.
+- A strength too small for an F64 is reported as 0. Such paths are still ranked correctly.
