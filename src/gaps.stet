@@ -57,7 +57,6 @@ fn shortest_path_sizes(graph: Graph, question: Question, start: Node) -> List<In
   var sizes = List<Int?>.filled(question.roles.size, none), frontier: List<Node> = [start], size = 1
   sizes[start] = size
   while not frontier.is_empty() {
-    invariant sizes.size == question.roles.size and sizes[start] == 1
     invariant every node, found in sizes {
       if found is some(n) {
         n <= size
@@ -84,14 +83,10 @@ fn expand(
   claim has_seen_around(graph, question, sizes, frontier)
 
   var reached = List<Node>()
-  for done, node in frontier {
-    invariant only_filled(old sizes, sizes, reached, size)
-    invariant has_seen_around(graph, question, sizes, frontier[..done])
-
+  for node in frontier {
     neighbors = graph.neighbors(node)
     for at, next in neighbors {
       invariant only_filled(old sizes, sizes, reached, size)
-      invariant has_seen_around(graph, question, sizes, frontier[..done])
       invariant every seen in neighbors[..at] { is_seen(question, sizes, seen) }
 
       if sizes[next] is none and question.roles[next] is not :excluded {

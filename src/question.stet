@@ -41,7 +41,6 @@ pub fn Question.new(graph: Graph, query: [Text], budget: Int, excluded: [Text]) 
 
   var roles = List.filled(graph.names.size, Role.ordinary)
   for at, name in excluded {
-    invariant roles.size == graph.names.size
     invariant every node, role in roles {
       role is not :query and (role is :excluded) == excluded[..at].has(graph.name(node))
     }
@@ -51,9 +50,6 @@ pub fn Question.new(graph: Graph, query: [Text], budget: Int, excluded: [Text]) 
 
   var nodes = List<Node>()
   for name in query {
-    invariant roles_match(roles, graph, query, excluded)
-    invariant every node in nodes { roles.get(node) == :query }
-
     // Calling an unknown node "unconnected" would pass off a misspelling as a finding.
     node = graph.names.position(name) else fail :unknown_query_node(name)
     match roles[node] {

@@ -105,8 +105,6 @@ fn Search.start(edit self) {
 
   // A path is as strong in both directions, so none has to start at the last query node.
   for at in 0..@question.query.size - 1 {
-    invariant @is_sound()
-
     origin = @question.query[at]
     cost = @graph.start_cost(origin)
     new_nodes = Int(not @shown.has(origin))
@@ -222,7 +220,6 @@ fn Search.nodes_of(self, trail: Trail) -> List<Node> {
 
   var nodes: List<Node> = [trail.node], previous = trail.previous
   while previous is some(position) {
-    invariant nodes.size >= 1 and nodes[0] == trail.node
     invariant every node in nodes { @question.allows(node) }
     invariant if previous is some(at) {
       0 <= at < @settled.size

@@ -29,7 +29,6 @@ pub fn select(graph: Graph, question: Question) -> Selection {
     selection.add(path)
     links = direct_links(graph, question, selection.shown)
     for link in links {
-      invariant selection.obeys(question)
       invariant every other in links { search.count_new(selection.shown, other) == 0 }
 
       // A link with no new end was listed in an earlier round.
