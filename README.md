@@ -36,7 +36,7 @@ That prints `Ada - Engine - Charles: 1.5`. The 3 is the budget: the most nodes t
 |-|-|
 | `:unconnected` | No path joins them, unless it has an excluded node |
 | `:too_long(n)` | Their shortest path has n nodes, which is more than the budget |
-| `:crowded_out` | A path would fit, but other query nodes' paths took the room. Ask about that pair alone, or raise the budget. It takes three or more query nodes |
+| `:crowded_out` | A path would fit, but other query nodes' paths took the room. Ask about that pair alone, or raise the budget. This only happens with three or more query nodes |
 
 `Graph.new` fails with a `GraphError` if a weight isn't finite and above 0, a node's total weight overflows, or there are more than 2^30 nodes or edges. `explain` fails with a `QuestionError` if a query node is unknown or excluded, there are fewer than two different ones, or the budget is negative.
 
