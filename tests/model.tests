@@ -1,71 +1,85 @@
-// Judges answers on small graphs against a model that lists every path. The model works on the
-// caller's edges, and shares no code with the package.
+// Judges answers against a model that lists every path. The model works on the caller's edges, and
+// shares no code with the package.
 
 import connect { Edge, Explanation, Gap, Graph, Reason, explain }
-import random
+import random { Rng }
 
 data Case { edges: List<Edge>, query: List<Text>, budget: Int, excluded: List<Text> }
 
-fn weight(edges: [Edge], a: Str, b: Str) -> F64 {
-  joining =
-    edges.filter(edge => (edge.from == a and edge.to == b) or (edge.from == b and edge.to == a))
-  if a == b { 0.0 } else { joining.sum(edge => edge.weight) }
+// The weight from each node to each of its neighbors.
+type Weights = Map<Text, Map<Text, F64>>
+
+// It holds a logarithm, so that paths can be ranked when their strengths underflow.
+data Route { nodes: List<Text>, log_strength: F64 }
+
+// Strengths that are within one part in 10^9 count as tied.
+const tolerance = 1e-9
+
+fn weights_of(edges: [Edge]) -> Weights {
+  var weights: Weights = Map()
+  for edge in edges {
+    if edge.from == edge.to { continue }
+    weights.get_or_insert(edge.from, Map()).get_or_insert(edge.to, 0.0) += edge.weight
+    weights.get_or_insert(edge.to, Map()).get_or_insert(edge.from, 0.0) += edge.weight
+  }
+
+  weights
 }
 
 // The product of the path's weights, over the product of its inner nodes' total weights.
-fn strength(edges: [Edge], path: [Text]) -> F64 {
-  var product = 1.0
-  for at in 1..path.size { product *= weight(edges, path[at - 1], path[at]) }
-  for node in path[1..path.size - 1] {
-    product /= edges
-      .filter(edge => (edge.from == node) != (edge.to == node))
-      .sum(edge => edge.weight)
+fn log_strength(weights: Weights, path: [Text]) -> F64 {
+  var sum = 0.0
+  for at in 1..path.size {
+    sum += weights[path[at - 1]][path[at]].ln()
+    if at > 1 { sum -= weights[path[at - 1]].values().sum().ln() }
   }
 
-  product
+  sum
 }
 
-// Every path between two query nodes, in both directions, that avoids the excluded nodes.
-fn all_paths(case: Case) -> List<List<Text>> {
-  nodes = Set.of(case.edges.flat_map(edge => [edge.from, edge.to]))
-  var paths = List<List<Text>>(), unfinished: List<List<Text>> = case.query.map(node => [node])
-  while unfinished.pop() is some(path) {
-    last = path[path.size - 1]
-    if path.size > 1 and case.query.has(last) { paths.push(path) }
-    for next in nodes {
-      if not path.has(next)
-          and not case.excluded.has(next)
-          and weight(case.edges, last, next) > 0.0 {
-        unfinished.push(path + [next])
+// Every path from a query node to a later one that avoids the excluded nodes.
+fn all_paths(case: Case) -> List<Route> {
+  weights = weights_of(case.edges)
+  var routes = List<Route>()
+  for at, from in case.query {
+    var unfinished: List<List<Text>> = [[from]]
+    while unfinished.pop() is some(path) {
+      last = path[path.size - 1]
+      if case.query[at + 1..].has(last) {
+        routes.push(Route { nodes: path, log_strength: log_strength(weights, path) })
+      }
+
+      neighbors = weights.get(last) else continue
+      for next, _ in neighbors {
+        if not path.has(next) and not case.excluded.has(next) { unfinished.push(path + [next]) }
       }
     }
   }
 
-  paths
+  routes
 }
 
-fn is_close(a: F64, b: F64) -> Bool { (a - b).abs() <= b * 1e-8 }
-
 // Replays the choices, since any of several tied paths may be chosen.
-fn check_paths(case: Case, answer: Explanation) {
-  candidates = all_paths(case).filter(path => {
-    case.query.first_where(node => node == path[0] or node == path[path.size - 1]) == path[0]
-  })
-
+fn check_paths(case: Case, routes: [Route], answer: Explanation) {
   var shown = Set<Text>(), listed = List<List<Text>>()
   loop {
-    free = candidates.filter(
-      path => path.size == 2 and new_nodes(path, shown) == 0 and not listed.has(path)
-    )
-    fitting = candidates.filter(path => 0 < new_nodes(path, shown) <= case.budget - shown.size)
+    free = routes.filter(route => {
+      route.nodes.size == 2 and new_nodes(route, shown) == 0 and not listed.has(route.nodes)
+    })
+
+    fitting = routes.filter(route => 0 < new_nodes(route, shown) <= case.budget - shown.size)
     choices = if free.is_empty() { fitting } else { free }
-    most = choices.map(path => gain(case, path, shown)).max() else break
+    most = choices.map(route => log_gain(route, shown)).max() else break
 
     expect listed.size < answer.paths.size
     chosen = answer.paths[listed.size]
-    expect choices.has(chosen.nodes)
-    expect is_close(gain(case, chosen.nodes, shown), most)
-    expect is_close(chosen.strength, strength(case.edges, chosen.nodes))
+    route = choices.first_where(choice => choice.nodes == chosen.nodes)
+      else panic("{chosen.nodes} isn't a path that could be added")
+    expect most - log_gain(route, shown) <= tolerance
+
+    // An F64 below about 10^-308 has fewer digits.
+    strength = route.log_strength.exp()
+    expect (chosen.strength - strength).abs() <= max(strength * tolerance, 1e-320)
     shown.extend(chosen.nodes)
     listed.push(chosen.nodes)
   }
@@ -74,32 +88,33 @@ fn check_paths(case: Case, answer: Explanation) {
   expect answer.nodes == shown.keys()
 }
 
-fn new_nodes(path: [Text], shown: Set<Text>) -> Int { path.count(node => not shown.has(node)) }
+fn new_nodes(route: Route, shown: Set<Text>) -> Int {
+  route.nodes.count(node => not shown.has(node))
+}
 
-fn gain(case: Case, path: [Text], shown: Set<Text>) -> F64 {
-  strength(case.edges, path) / F64(max(new_nodes(path, shown), 1))
+fn log_gain(route: Route, shown: Set<Text>) -> F64 {
+  route.log_strength - F64(max(new_nodes(route, shown), 1)).ln()
 }
 
 fn check_edges(case: Case, answer: Explanation) {
+  weights = weights_of(case.edges)
   var expected = List<Edge>()
   for at, from in answer.nodes {
     for to in answer.nodes[at + 1..] {
-      edge = Edge { from, to, weight: weight(case.edges, from, to) }
-      if edge.weight > 0.0 { expected.push(edge) }
+      if weights[from].get(to) is some(weight) { expected.push(Edge { from, to, weight }) }
     }
   }
 
   expect answer.edges.size == expected.size and expected.all(edge => answer.edges.has(edge))
 }
 
-fn check_gaps(case: Case, answer: Explanation) {
-  in_graph = all_paths(case)
+fn check_gaps(case: Case, routes: [Route], answer: Explanation) {
   in_answer = all_paths(Case { ..case, edges: answer.edges })
   var expected = List<Gap>()
   for at, from in case.query {
     for to in case.query[at + 1..] {
       if shortest(in_answer, from, to) is not none { continue }
-      reason: Reason = match shortest(in_graph, from, to) {
+      reason: Reason = match shortest(routes, from, to) {
         none => :unconnected
         some(size) if size <= case.budget => :crowded_out
         some(size) => :too_long(size)
@@ -113,22 +128,43 @@ fn check_gaps(case: Case, answer: Explanation) {
   expect case.query.size > 2 or answer.gaps.all(gap => gap.reason is not :crowded_out)
 }
 
-fn shortest(paths: [List<Text>], from: Str, to: Str) -> Int? {
-  paths.filter(path => path[0] == from and path[path.size - 1] == to).map(path => path.size).min()
+fn shortest(routes: [Route], from: Str, to: Str) -> Int? {
+  between = routes.filter(route => route.nodes.first() == from and route.nodes.last() == to)
+  between.map(route => route.nodes.size).min()
 }
 
-fn random_case(seed: Int) -> Case {
+fn checked_answer(case: Case) -> Explanation {
+  answer = explain(Graph.new(case.edges), case.query, case.budget, case.excluded)
+  routes = all_paths(case)
+  check_paths(case, routes, answer)
+  check_edges(case, answer)
+  check_gaps(case, routes, answer)
+  answer
+}
+
+type Weighting = powers_of_two | fractions | nearly_equal | far_apart
+
+// A greater `spread` makes a graph's weights differ by more.
+fn Weighting.draw(self, edit rng: Rng, spread: Int) -> F64 {
+  match self {
+    :powers_of_two => F64(1 << rng.below(spread))
+    :fractions => 0.1 + rng.float() * F64(spread)
+    :nearly_equal => 1.0 + F64(rng.below(1 << spread)) * 3.0 * tolerance
+    :far_apart => ((rng.float() - 0.5) * 130.0 * F64(spread)).exp()
+  }
+}
+
+// Up to 9 nodes, with any edges between them.
+fn small_case(seed: Int, weighting: Weighting) -> Case {
   var rng = random.new(seed)
   var nodes = List.filled_by(5 + rng.below(5), n => "n{n}")
-
-  // Some graphs have equal weights and many ties, and others have weights that are far apart.
   spread = 1 + rng.below(10)
   edges = nodes.map(node => Edge { from: node, to: node })
     + List.filled_by(3 + rng.below(15), _ => {
       Edge {
         from: nodes[rng.below(nodes.size)],
         to: nodes[rng.below(nodes.size)],
-        weight: F64(1 << rng.below(spread)),
+        weight: weighting.draw(edit rng, spread),
       }
     })
 
@@ -137,13 +173,8 @@ fn random_case(seed: Int) -> Case {
   Case { edges, query: nodes, budget: rng.below(11), excluded: others.first_items(rng.below(3)) }
 }
 
-test "answers agree with a model that lists every path" {
+test "answers on small graphs agree with the model" {
   set_time_limit(120s)
-  for seed in 0..2000 {
-    case = random_case(seed)
-    answer = explain(Graph.new(case.edges), case.query, case.budget, case.excluded)
-    check_paths(case, answer)
-    check_edges(case, answer)
-    check_gaps(case, answer)
-  }
+  weighting = each(Weighting.all)
+  for seed in 0..2000 { _ = checked_answer(small_case(seed, weighting)) }
 }
