@@ -178,3 +178,92 @@ test "answers on small graphs agree with the model" {
   weighting = each(Weighting.all)
   for seed in 0..2000 { _ = checked_answer(small_case(seed, weighting)) }
 }
+
+// Edges that lead from one node to another by way of `inner` nodes of their own.
+fn chain(from: Str, to: Str, name: Str, inner: Int) -> List<Edge> {
+  nodes: List<Text> = [from] + List.filled_by(inner, at => "{name}.{at}") + [to]
+  List.filled_by(inner + 1, at => Edge { from: nodes[at], to: nodes[at + 1] })
+}
+
+// Weighs the edges and mixes them up, and asks about the first few of the nodes j0 to j3.
+fn case_on(edit rng: Rng, outline: [Edge], weighting: Weighting) -> Case {
+  spread = 1 + rng.below(10)
+  var query = List.filled_by(2 + rng.below(3), n => "j{n}")
+  var edges = outline.map(edge => Edge { ..edge, weight: weighting.draw(edit rng, spread) })
+    + query.map(node => Edge { from: node, to: node })
+  rng.shuffle(edit edges)
+  rng.shuffle(edit query)
+
+  excluded = edges.first_items(rng.below(3)).map(edge => edge.to).filter(n => not query.has(n))
+  Case { edges, query, budget: rng.below(edges.size), excluded }
+}
+
+// A few junctions with long chains between them.
+fn long_case(seed: Int, weighting: Weighting) -> Case {
+  var rng = random.new(seed), outline = List<Edge>()
+  for n in 0..8 + rng.below(6) {
+    outline.extend(chain("j{rng.below(8)}", "j{rng.below(8)}", "c{n}", rng.below(25)))
+  }
+
+  case_on(edit rng, outline, weighting)
+}
+
+// Dozens of short routes from j0 to j1, a few of which cross. The other query nodes hang off them.
+fn wide_case(seed: Int, weighting: Weighting) -> Case {
+  var rng = random.new(seed), outline = List<Edge>()
+  count = 20 + rng.below(20)
+  for n in 0..count { outline.extend(chain("j0", "j1", "c{n}", 1 + rng.below(3))) }
+  for n in 0..8 {
+    outline.extend(chain("c{rng.below(count)}.0", "c{rng.below(count)}.0", "x{n}", rng.below(3)))
+  }
+
+  for n in 2..4 {
+    outline.extend(chain("j{n}", "c{rng.below(count)}.0", "y{n}", rng.below(4)))
+  }
+
+  case_on(edit rng, outline, weighting)
+}
+
+// Two rails with rungs between them, so that later paths weave through the nodes of earlier ones.
+fn ladder_case(seed: Int, weighting: Weighting) -> Case {
+  var rng = random.new(seed)
+  var outline = chain("j0", "j1", "left", 9) + chain("j2", "j3", "right", 9)
+  for n in 0..9 {
+    outline.extend(chain("left.{n}", "right.{n}", "rung{n}", rng.below(4)))
+  }
+
+  case_on(edit rng, outline, weighting)
+}
+
+test "answers with long paths agree with the model" {
+  set_time_limit(120s)
+  weighting = each(Weighting.all)
+  answers = List.filled_by(100, seed => checked_answer(long_case(seed, weighting)))
+
+  // These show that the cases still reach what they're meant to.
+  expect answers.count(answer => answer.paths.any(path => path.nodes.size >= 40)) >= 10
+  gaps = answers.flat_map(answer => answer.gaps)
+  expect gaps.any(gap => gap.reason is :too_long(needed) and needed >= 40)
+  expect gaps.any(gap => gap.reason is :crowded_out) and gaps.any(gap => gap.reason is :unconnected)
+}
+
+test "answers that take many rounds agree with the model" {
+  set_time_limit(120s)
+  weighting = each(Weighting.all)
+  answers = List.filled_by(20, seed => checked_answer(wide_case(seed, weighting)))
+  expect answers.count(answer => answer.paths.size >= 25) >= 5
+}
+
+test "answers whose paths overlap agree with the model" {
+  set_time_limit(120s)
+  weighting = each(Weighting.all)
+  answers = List.filled_by(30, seed => checked_answer(ladder_case(seed, weighting)))
+  expect answers.count(answer => answer.paths.size >= 5) >= 5
+}
+
+// `stet test --for 5m` tries new seeds here.
+test "answers agree with the model for any seed" (seed: Int, weighting: Weighting) {
+  set_time_limit(120s)
+  _ = checked_answer(small_case(seed, weighting))
+  _ = checked_answer(long_case(seed, weighting))
+}
