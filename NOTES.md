@@ -22,5 +22,5 @@
 - Paths and gaps run from the earlier query node to the later.
 - Direct edges that become free to list at the same time are listed strongest first.
 - A hub is discounted and not banned, so it's shown if there's room to spare or nothing better fits.
-- Ties go either way, but the same input gets the same answer. Strengths are compared to about one part in 10^9.
+- Ties go either way, but the same input gets the same answer. Strengths are compared to about one part in 10^9. Past 1,000 nodes on a path, the rounding grows with its length.
 - A strength too small for an F64 is reported as 0. Such paths are still ranked correctly.

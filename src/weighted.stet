@@ -4,7 +4,9 @@ import graph { Network, UnionFind }
 
 // Costs are multiples of this, so that their sums are exact and equally strong paths tie, in
 // whatever order their steps come. Otherwise a search would redo its work for each rounding error.
-const cost_unit = 1.0 / F64(1 << 32)
+// Rounding to it adds up along a path, and stays under one part in 10^9 for 1,000 steps. A finer
+// unit would lower the cost up to which sums are exact, which is 2^13.
+const cost_unit = 1.0 / F64(1 << 40)
 
 // A node's number. Nodes are numbered from 0, in the order that the edges first name them.
 pub type Node = Int

@@ -267,3 +267,17 @@ test "answers agree with the model for any seed" (seed: Int, weighting: Weightin
   _ = checked_answer(small_case(seed, weighting))
   _ = checked_answer(long_case(seed, weighting))
 }
+
+test "slight differences add up along a path" {
+  // Each node on one chain leaks so little to a leaf that no single step shows it. Between them
+  // they outweigh that chain's better first edge, by a few times the tolerance.
+  inner = each(30, 300, 998)
+  var leaky = chain("a", "b", "leaky", inner)
+  leaky[0].weight = 1.0 + 2.0 * tolerance
+  leak = 6.0 * tolerance / F64(inner)
+  leaves = List.filled_by(inner, at => Edge { from: "leaky.{at}", to: "leaf.{at}", weight: leak })
+
+  edges = leaky + leaves + chain("a", "b", "sound", inner)
+  answer = checked_answer(Case { edges, query: ["a", "b"], budget: inner + 2, excluded: [] })
+  expect answer.nodes[1] == "sound.0"
+}
