@@ -1,5 +1,7 @@
 // The weighted graph that questions are asked of, and the strength of a path through it.
 
+part proofs/weighted
+
 import graph { Network, UnionFind }
 
 // Costs are multiples of this, so that their sums are exact and equally strong paths tie, in
@@ -32,7 +34,7 @@ GraphError is Shown {
 
 pub type Graph {
   // A node's number is its position here.
-  internal names: Set<Text>,
+  internal readonly names: Set<Text>,
   // Keyed by `ends`. An edge's number in the network is its position here.
   weights: Map<(Node, Node), F64>,
   // The sum of the weights of each node's edges.
@@ -42,12 +44,34 @@ pub type Graph {
   outward_costs: List<F64>,
   inward_costs: List<F64>,
 }
+  claim @network.graph.node_count == @names.size
+  claim is_undirected(@network)
 
 // Builds a graph that can answer any number of questions. Edges between the same two nodes add up.
 // An edge from a node to itself only makes that node known.
 pub fn Graph.new(edges: [Edge]) -> Graph fails GraphError {
+  claim (fails :bad_weight(_)) == edges.any(edge => not (0.0 < edge.weight < F64.infinity()))
+
+  // It has exactly the nodes and edges that were supplied.
+  claim if succeeds {
+    every name: Text { result.knows(name) == edges.any(edge => edge.touches(name)) }
+  }
+
+  claim if succeeds {
+    every a: Text {
+      every b: Text {
+        result.links(a, b) == (a != b and edges.any(edge => edge.joins(a, b)))
+      }
+    }
+  }
+
   var names = Set<Text>(), weights = Map<(Node, Node), F64>()
-  for edge in edges {
+  for at, edge in edges {
+    invariant every seen in edges[..at] { 0.0 < seen.weight < F64.infinity() }
+    invariant every name in names { edges[..at].any(seen => seen.touches(name)) }
+    invariant every seen in edges[..at] { is_recorded(seen, names, weights) }
+    invariant every pair, _ in weights { is_supplied(pair, names, edges) }
+
     if not (edge.weight.is_finite() and edge.weight > 0.0) { fail :bad_weight(edge) }
     from = number(edit names, edge.from)
     to = number(edit names, edge.to)
@@ -92,15 +116,12 @@ internal fn Graph.name(self, node: Node) -> Text {
 }
 
 internal fn Graph.neighbors(self, node: Node) -> [u32] {
-  claim every to: u32 {
-    if @has_edge(node, to) { result.has(to) }
+  claim every to in result { @has_edge(node, to) }
+  claim every to: Node {
+    if @has_edge(node, to) { result.has(u32(to)) }
   }
 
   @network.successors(node)
-}
-
-internal spec fn Graph.has_edge(self, from: Node, to: u32) -> Bool {
-  @network.graph.has_edge(from, to)
 }
 
 internal fn Graph.weight(self, a: Node, b: Node) -> F64? { @weights.get(ends(a, b)) }
@@ -174,4 +195,32 @@ internal fn Graph.arrival_costs(self, node: Node) -> [F64] {
 
 fn cost_of(part: F64, whole: F64) -> F64 {
   ((whole.ln() - part.ln()) / cost_unit).round() * cost_unit
+}
+
+// Claims are written in these terms.
+
+pub spec fn Graph.knows(self, name: Text) -> Bool { @names.has(name) }
+
+pub spec fn Graph.links(self, a: Text, b: Text) -> Bool {
+  @names.position(a) is some(from) and @names.position(b) is some(to) and @has_edge(from, to)
+}
+
+pub spec fn Edge.touches(self, name: Text) -> Bool { @from == name or @to == name }
+
+pub spec fn Edge.joins(self, a: Text, b: Text) -> Bool {
+  (@from == a and @to == b) or (@from == b and @to == a)
+}
+
+internal spec fn Graph.has_edge(self, from: Node, to: Node) -> Bool { leads_to(@network, from, to) }
+
+spec fn leads_to(network: Network, from: Node, to: Node) -> Bool {
+  0 <= to < network.graph.node_count and network.graph.has_edge(from, u32(to))
+}
+
+spec fn is_undirected(network: Network) -> Bool {
+  every a: Node {
+    every b: Node {
+      if leads_to(network, a, b) { a != b and leads_to(network, b, a) }
+    }
+  }
 }
