@@ -22,6 +22,9 @@ pub type Reason = gaps.Reason
 // `excluded` node.
 pub fn explain(graph: Graph, query: [Text], budget: Int, excluded: [Text] = []) -> Explanation
     fails QuestionError {
+  // Every valid question is answered, and no other is.
+  claim succeeds == question.is_valid(graph, query, budget, excluded)
+
   claim if succeeds { result.nodes.size <= budget }
 
   // The nodes that are shown are exactly those on the listed paths.

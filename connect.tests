@@ -101,3 +101,19 @@ test "a connection that lost its room to others isn't called too long" {
 test "query nodes that are joined by way of a third leave no gap" {
   expect explain(graph_of("a-x-b-y-c"), ["a", "b", "c"], 5).gaps.is_empty()
 }
+
+test "a refusal says what's wrong with the question" {
+  graph = graph_of("a-b c-c")
+  expect refusal(graph, ["a", "a"], 5) == "a query needs at least two different nodes"
+  expect refusal(graph, ["a", "B"], 5) == "the query node B isn't in the graph"
+  expect refusal(graph, ["a", "b"], 5, ["b"]) == "the query node b is also excluded"
+  expect refusal(graph, ["a", "b"], Int.min_value()) == "the budget can't be negative"
+
+  // These are odd but valid: a repeat, a node with no edges, no room and an unknown exclusion.
+  expect refusal(graph, ["c", "c", "a"], 0, ["nobody"]) is none
+}
+
+fn refusal(graph: Graph, query: [Text], budget: Int, excluded: [Text] = []) -> Text? {
+  _ = explain(graph, query, budget, excluded) catch e { return "{e}" }
+  none
+}

@@ -29,10 +29,13 @@ pub type Question {
   pub readonly budget: Int,
 }
   claim @budget >= 0
+  claim @query.size >= 2 and @query.all_distinct(node => node)
   claim every node in @query { @roles.get(node) == :query }
+  claim every node, role in @roles { role is not :query or @query.has(node) }
 
 pub fn Question.new(graph: Graph, query: [Text], budget: Int, excluded: [Text]) -> Question
     fails QuestionError {
+  claim succeeds == is_valid(graph, query, budget, excluded)
   claim if succeeds {
     result.budget == budget and roles_match(result.roles, graph, query, excluded)
   }
@@ -49,7 +52,13 @@ pub fn Question.new(graph: Graph, query: [Text], budget: Int, excluded: [Text]) 
   }
 
   var nodes = List<Node>()
-  for name in query {
+  for at, name in query {
+    invariant roles_match(roles, graph, query[..at], excluded)
+    invariant every seen in query[..at] { graph.knows(seen) and not excluded.has(seen) }
+    invariant nodes.all_distinct(node => node)
+    invariant every node in nodes { roles.get(node) == :query }
+    invariant every node, role in roles { role is not :query or nodes.has(node) }
+
     // Calling an unknown node "unconnected" would pass off a misspelling as a finding.
     node = graph.names.position(name) else fail :unknown_query_node(name)
     match roles[node] {
@@ -66,11 +75,17 @@ pub fn Question.new(graph: Graph, query: [Text], budget: Int, excluded: [Text]) 
   Question { query: nodes, roles, budget }
 }
 
-// Whether the roles say no more than the caller's query did, and exactly what was excluded.
+pub spec fn is_valid(graph: Graph, query: [Text], budget: Int, excluded: [Text]) -> Bool {
+  budget >= 0
+    and (every name in query { graph.knows(name) and not excluded.has(name) })
+    and query.any(name => name != query[0])
+}
+
+// Whether the roles say exactly what the caller asked about and excluded.
 pub spec fn roles_match(roles: [Role], graph: Graph, query: [Text], excluded: [Text]) -> Bool {
   roles.size == graph.names.size and every node, role in roles {
     (role is :excluded) == excluded.has(graph.name(node))
-      and (role is not :query or query.has(graph.name(node)))
+      and (role is :query) == query.has(graph.name(node))
   }
 }
 
