@@ -25,7 +25,9 @@ pub fn explain(graph: Graph, query: [Text], budget: Int, excluded: [Text] = []) 
   // Every valid question is answered, and no other is.
   claim succeeds == question.is_valid(graph, query, budget, excluded)
 
-  claim if succeeds { result.nodes.size <= budget }
+  claim if succeeds {
+    result.nodes.size <= budget and result.nodes.all_distinct(node => node)
+  }
 
   // The nodes that are shown are exactly those on the listed paths.
   claim if succeeds {
@@ -48,6 +50,13 @@ pub fn explain(graph: Graph, query: [Text], budget: Int, excluded: [Text] = []) 
         and first != last
         and query.has(first)
         and query.has(last)
+    }
+  }
+
+  // Each path follows the graph's edges, and visits no node twice.
+  claim if succeeds {
+    every path in result.paths {
+      graph.links_all(path.nodes) and path.nodes.all_distinct(node => node)
     }
   }
 

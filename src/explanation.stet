@@ -22,19 +22,39 @@ pub data Connection { nodes: List<Text>, strength: F64 }
 pub fn answer(graph: Graph, question: Question) -> Explanation {
   chosen = select(graph, question)
   Explanation {
-    nodes: chosen.shown.keys().map(node => graph.name(node)),
-    edges: graph.links_among(chosen.shown).map(link => {
-      Edge { from: graph.name(link.from), to: graph.name(link.to), weight: link.weight }
-    }),
+    nodes: names_of(graph, chosen.shown),
+    edges: edges_among(graph, chosen.shown),
     paths: chosen.paths.map(path => connection(graph, path)),
     gaps: find_gaps(graph, question, chosen.shown),
   }
 }
 
+fn names_of(graph: Graph, nodes: Set<Node>) -> List<Text> {
+  claim result.size == nodes.size and result.all_distinct(name => name)
+  claim every name: Text { result.has(name) == graph.is_among(name, nodes) }
+
+  nodes.keys().map(node => graph.name(node))
+}
+
+fn edges_among(graph: Graph, nodes: Set<Node>) -> List<Edge> {
+  claim every edge in result {
+    graph.is_among(edge.from, nodes)
+      and graph.is_among(edge.to, nodes)
+      and graph.links(edge.from, edge.to)
+  }
+
+  graph.links_among(nodes).map(link => {
+    Edge { from: graph.name(link.from), to: graph.name(link.to), weight: link.weight }
+  })
+}
+
 fn connection(graph: Graph, path: [Node]) -> Connection {
   claim result.nodes.size == path.size
-  claim every at, node in path { result.nodes[at] == graph.name(node) }
+  claim every at, node in path { graph.names.position(result.nodes[at]) == node }
   claim if path.first() != path.last() { result.nodes.first() != result.nodes.last() }
+  claim if graph.has_path(path) {
+    graph.links_all(result.nodes) and result.nodes.all_distinct(name => name)
+  }
 
   Connection { nodes: path.map(node => graph.name(node)), strength: graph.strength(path) }
 }

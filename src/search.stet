@@ -51,13 +51,15 @@ type Search {
 // Returns the best path that has a node which isn't shown yet, and keeps within the budget. It runs
 // from the earlier of its query nodes to the later.
 pub fn best_path(graph: Graph, question: Question, guide: Guide, shown: Set<Node>) -> List<Node>? {
-  claim if result is some(path) { can_add(question, shown, path) }
+  claim if result is some(path) { can_add(question, shown, path) and graph.has_path(path) }
 
   Search { graph, question, guide, shown, patience: graph.names.size }.run()
 }
 
 fn Search.run(take self) -> List<Node>? {
-  claim if result is some(path) { can_add(old @question, old @shown, path) }
+  claim if result is some(path) {
+    can_add(old @question, old @shown, path) and (old @graph).has_path(path)
+  }
 
   loop {
     walk = try @best_walk()
@@ -67,8 +69,16 @@ fn Search.run(take self) -> List<Node>? {
 }
 
 fn first_repeated(walk: [Node]) -> Node? {
+  claim if result is none { walk.all_distinct(node => node) }
+
   var visits = Map<Node, Int>()
-  for node in walk { visits.increment(node) }
+  for at, node in walk {
+    invariant every other: Node { (visits.get(other) else 0) == walk[..at].count_of(other) }
+    invariant walk[..at].all_distinct(seen => seen) or any seen in walk[..at] { visits[seen] > 1 }
+
+    visits.increment(node)
+  }
+
   walk.first_where(node => visits[node] > 1)
 }
 
@@ -78,7 +88,7 @@ fn in_query_order(question: Question, path: [Node]) -> List<Node> {
 }
 
 fn Search.best_walk(edit self) -> List<Node>? {
-  claim if result is some(path) { can_add(@question, @shown, path) }
+  claim if result is some(path) { can_add(@question, @shown, path) and @graph.has_walk(path) }
 
   @start()
   while @queue.pop(is_more_promising) is some(candidate) and @could_win(candidate.bound) {
@@ -216,13 +226,15 @@ fn Trail.is_as_good_as(self, other: Trail) -> Bool {
 
 fn Search.nodes_of(self, trail: Trail) -> List<Node> {
   proved require @is_sound(), @is_finished(trail)
-  claim can_add(@question, @shown, result)
+  claim can_add(@question, @shown, result) and @graph.has_walk(result)
 
   var nodes: List<Node> = [trail.node], previous = trail.previous
   while previous is some(position) {
     invariant every node in nodes { @question.allows(node) }
+    invariant @graph.has_walk(nodes)
     invariant if previous is some(at) {
       0 <= at < @settled.size
+        and @graph.has_edge(@settled[at].node, nodes[nodes.size - 1])
         and @settled[at].origin == trail.origin
         and count_new(@shown, nodes) + @settled[at].new_nodes == trail.new_nodes
     } else {
@@ -252,12 +264,14 @@ spec fn Search.is_sound(self) -> Bool {
     and if @best is some(best) { @is_finished(best.trail) } else { true }
 }
 
-// Whether a trail's origin and count of new nodes agree with the trail that it extends.
+// Whether a trail is one edge on from the trail that it extends, and agrees with that one's origin
+// and count of new nodes.
 spec fn Search.is_traceable(self, trail: Trail) -> Bool {
   earlier = trail.new_nodes - Int(not @shown.has(trail.node))
   @question.allows(trail.node) and @question.asks_about(trail.origin) and match trail.previous {
     none => trail.node == trail.origin and earlier == 0
     some(at) => 0 <= at < @settled.size
+      and @graph.has_edge(@settled[at].node, trail.node)
       and @settled[at].origin == trail.origin
       and @settled[at].new_nodes == earlier
   }

@@ -18,12 +18,12 @@ pub type Selection {
   }
 
 pub fn select(graph: Graph, question: Question) -> Selection {
-  claim result.obeys(question)
+  claim result.obeys(graph, question)
 
   guide = Guide.new(graph, question)
   var selection = Selection {}
   while search.best_path(graph, question, guide, selection.shown) is some(path) {
-    invariant selection.obeys(question)
+    invariant selection.obeys(graph, question)
 
     new_nodes = path.filter(node => not selection.shown.has(node))
     selection.add(path)
@@ -52,11 +52,13 @@ fn Selection.add(edit self, path: [Node]) {
 // over them, but an explanation that left out a direct link would mislead.
 fn direct_links(graph: Graph, question: Question, shown: Set<Node>) -> List<List<Node>> {
   claim every link in result { question.admits(link) and search.count_new(shown, link) == 0 }
+  claim every link in result { graph.has_path(link) }
 
   query = Set.of(question.query.filter(node => shown.has(node)))
   graph.links_among(query).sorted_by(link => -link.weight).map(link => [link.from, link.to])
 }
 
-pub spec fn Selection.obeys(self, question: Question) -> Bool {
-  @shown.size <= question.budget and every path in @paths { question.admits(path) }
+pub spec fn Selection.obeys(self, graph: Graph, question: Question) -> Bool {
+  @shown.size <= question.budget
+    and every path in @paths { question.admits(path) and graph.has_path(path) }
 }

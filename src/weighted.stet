@@ -129,7 +129,7 @@ internal fn Graph.weight(self, a: Node, b: Node) -> F64? { @weights.get(ends(a, 
 // Every edge that has both ends among these nodes, from the earlier of them to the later.
 internal fn Graph.links_among(self, nodes: Set<Node>) -> List<Link> {
   claim every link in result {
-    nodes.has(link.from) and nodes.has(link.to) and link.from != link.to
+    nodes.has(link.from) and nodes.has(link.to) and @has_edge(link.from, link.to)
   }
 
   var links = List<Link>()
@@ -205,13 +205,30 @@ pub spec fn Graph.links(self, a: Text, b: Text) -> Bool {
   @names.position(a) is some(from) and @names.position(b) is some(to) and @has_edge(from, to)
 }
 
+// Whether each name is linked to the next.
+pub spec fn Graph.links_all(self, names: [Text]) -> Bool {
+  every at in 1..names.size { @links(names[at - 1], names[at]) }
+}
+
 pub spec fn Edge.touches(self, name: Text) -> Bool { @from == name or @to == name }
 
 pub spec fn Edge.joins(self, a: Text, b: Text) -> Bool {
   (@from == a and @to == b) or (@from == b and @to == a)
 }
 
+internal spec fn Graph.is_among(self, name: Text, nodes: Set<Node>) -> Bool {
+  @names.position(name) is some(node) and nodes.has(node)
+}
+
 internal spec fn Graph.has_edge(self, from: Node, to: Node) -> Bool { leads_to(@network, from, to) }
+
+internal spec fn Graph.has_walk(self, walk: [Node]) -> Bool {
+  every at in 1..walk.size { @has_edge(walk[at - 1], walk[at]) }
+}
+
+internal spec fn Graph.has_path(self, path: [Node]) -> Bool {
+  @has_walk(path) and path.all_distinct(node => node)
+}
 
 spec fn leads_to(network: Network, from: Node, to: Node) -> Bool {
   0 <= to < network.graph.node_count and network.graph.has_edge(from, u32(to))
