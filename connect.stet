@@ -69,5 +69,9 @@ pub fn explain(graph: Graph, query: [Text], budget: Int, excluded: [Text] = []) 
     every edge in result.edges { result.nodes.has(edge.from) and result.nodes.has(edge.to) }
   }
 
+  claim if succeeds {
+    every gap in result.gaps { gap.has_true_reason(graph, budget, excluded) }
+  }
+
   explanation.answer(graph, Question.new(graph, query, budget, excluded))
 }

@@ -20,6 +20,8 @@ pub data Explanation {
 pub data Connection { nodes: List<Text>, strength: F64 }
 
 pub fn answer(graph: Graph, question: Question) -> Explanation {
+  proved require question.is_about(graph)
+
   chosen = select(graph, question)
   Explanation {
     nodes: names_of(graph, chosen.shown),

@@ -27,6 +27,8 @@ pub type Question {
   // One for each node of the graph.
   pub readonly roles: List<Role>,
   pub readonly budget: Int,
+  // What the caller excluded, for claims to refer to.
+  pub readonly excluded: ProofOnly<List<Text>>,
 }
   claim @budget >= 0
   claim @query.size >= 2 and @query.all_distinct(node => node)
@@ -37,7 +39,9 @@ pub fn Question.new(graph: Graph, query: [Text], budget: Int, excluded: [Text]) 
     fails QuestionError {
   claim succeeds == is_valid(graph, query, budget, excluded)
   claim if succeeds {
-    result.budget == budget and roles_match(result.roles, graph, query, excluded)
+    result.budget == budget
+      and result.excluded == excluded
+      and roles_match(result.roles, graph, query, excluded)
   }
 
   if budget < 0 { fail :negative_budget }
@@ -72,7 +76,7 @@ pub fn Question.new(graph: Graph, query: [Text], budget: Int, excluded: [Text]) 
   }
 
   if nodes.size < 2 { fail :too_few_query_nodes }
-  Question { query: nodes, roles, budget }
+  Question { query: nodes, roles, budget, excluded: proof_only(excluded) }
 }
 
 pub spec fn is_valid(graph: Graph, query: [Text], budget: Int, excluded: [Text]) -> Bool {
@@ -86,6 +90,12 @@ pub spec fn roles_match(roles: [Role], graph: Graph, query: [Text], excluded: [T
   roles.size == graph.names.size and every node, role in roles {
     (role is :excluded) == excluded.has(graph.name(node))
       and (role is :query) == query.has(graph.name(node))
+  }
+}
+
+pub spec fn Question.is_about(self, graph: Graph) -> Bool {
+  @roles.size == graph.names.size and every node, role in @roles {
+    (role is :excluded) == @excluded.has(graph.names.key_at(node))
   }
 }
 

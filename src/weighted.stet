@@ -216,6 +216,9 @@ pub spec fn Edge.joins(self, a: Text, b: Text) -> Bool {
   (@from == a and @to == b) or (@from == b and @to == a)
 }
 
+// A name's number, or -1 if it isn't in the graph.
+internal spec fn Graph.number(self, name: Text) -> Node { @names.position(name) else -1 }
+
 internal spec fn Graph.is_among(self, name: Text, nodes: Set<Node>) -> Bool {
   @names.position(name) is some(node) and nodes.has(node)
 }
