@@ -2,6 +2,7 @@
 
 part proofs/gaps
 
+import ./groups { groups_within, joins }
 import ./question { Question }
 import ./walks { Walk, are_connected, fit_in }
 import ./weighted { Graph, Node }
@@ -45,10 +46,10 @@ pub fn find_gaps(graph: Graph, question: Question, shown: Set<Node>) -> List<Gap
     gap.has_true_reason(graph, question.budget, question.excluded)
   }
 
-  groups = graph.groups_within(shown, question.query)
+  labels = groups_within(graph, shown, question.query)
   var gaps = List<Gap>()
   for at, from in question.query {
-    apart = question.query[at + 1..].filter(to => groups[to] != groups[from])
+    apart = question.query[at + 1..].filter(to => labels[to] != labels[from])
     if apart.is_empty() { continue }
 
     sizes = shortest_path_sizes(graph, question, from)

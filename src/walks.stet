@@ -14,6 +14,15 @@ pub spec fn Walk.avoids(self, excluded: [Text]) -> Bool {
   every node in @nodes { not excluded.has(node) }
 }
 
+pub spec fn Walk.stays_in(self, shown: [Text]) -> Bool {
+  every node in @nodes { shown.has(node) }
+}
+
+// Whether the subgraph on `shown` has a walk between them.
+pub spec fn are_joined(graph: Graph, from: Text, to: Text, shown: [Text]) -> Bool {
+  any walk: Walk { walk.connects(graph, from, to) and walk.stays_in(shown) }
+}
+
 pub spec fn are_connected(graph: Graph, from: Text, to: Text, excluded: [Text]) -> Bool {
   any walk: Walk { walk.connects(graph, from, to) and walk.avoids(excluded) }
 }
@@ -43,5 +52,24 @@ pub proof fn one_step_further(
   } by {
     longer = Walk { nodes: walk.nodes + [next] }
     prove longer.connects(graph, from, next) and longer.avoids(excluded)
+  }
+}
+
+pub proof fn end_to_end(graph: Graph, from: Text, a: Text, b: Text, to: Text, shown: [Text]) {
+  require are_joined(graph, from, a, shown), graph.links(a, b), are_joined(graph, b, to, shown)
+  claim are_joined(graph, from, to, shown)
+
+  prove every head: Walk {
+    every tail: Walk {
+      if head.connects(graph, from, a)
+          and head.stays_in(shown)
+          and tail.connects(graph, b, to)
+          and tail.stays_in(shown) {
+        are_joined(graph, from, to, shown)
+      }
+    }
+  } by {
+    whole = Walk { nodes: head.nodes + tail.nodes }
+    prove whole.connects(graph, from, to) and whole.stays_in(shown)
   }
 }

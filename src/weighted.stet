@@ -2,7 +2,7 @@
 
 part proofs/weighted
 
-import graph { Network, UnionFind }
+import graph { Network }
 
 // Costs are multiples of this, so that their sums are exact and equally strong paths tie, in
 // whatever order their steps come. Otherwise a search would redo its work for each rounding error.
@@ -144,22 +144,6 @@ internal fn Graph.links_among(self, nodes: Set<Node>) -> List<Link> {
   links
 }
 
-// Labels each of `nodes` with a node, which is the same for those that the subgraph on `members`
-// joins.
-internal fn Graph.groups_within(self, members: Set<Node>, nodes: [Node]) -> Map<Node, Node> {
-  var joined = UnionFind.new()
-  for position, member in members.keys() {
-    for neighbor in @neighbors(member) {
-      if members.position(Int(neighbor)) is some(other) { _ = joined.union(position, other) }
-    }
-  }
-
-  Map.of(nodes, node => {
-    position = members.position(node) else return (node, node)
-    (node, members.key_at(joined.find(position)))
-  })
-}
-
 // A path starts with the weight of its first edge. Each node on the way shares what arrives among
 // all of its edges by weight, so a hub passes on very little along any one of them.
 internal fn Graph.strength(self, path: [Node]) -> F64 {
@@ -221,6 +205,12 @@ internal spec fn Graph.number(self, name: Text) -> Node { @names.position(name) 
 
 internal spec fn Graph.is_among(self, name: Text, nodes: Set<Node>) -> Bool {
   @names.position(name) is some(node) and nodes.has(node)
+}
+
+internal spec fn Graph.names_in(self, nodes: Set<Node>) -> [Text] {
+  claim every name: Text { result.has(name) == @is_among(name, nodes) }
+
+  @names.keys().filter(name => @is_among(name, nodes))
 }
 
 internal spec fn Graph.has_edge(self, from: Node, to: Node) -> Bool { leads_to(@network, from, to) }
