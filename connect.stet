@@ -6,6 +6,7 @@ pub module
 import ./src/explanation
 import ./src/gaps
 import ./src/question { Question }
+import ./src/walks { are_joined }
 import ./src/weighted
 
 pub type Edge = weighted.Edge
@@ -67,6 +68,26 @@ pub fn explain(graph: Graph, query: [Text], budget: Int, excluded: [Text] = []) 
 
   claim if succeeds {
     every edge in result.edges { result.nodes.has(edge.from) and result.nodes.has(edge.to) }
+  }
+
+  // Two different query nodes have a gap exactly when the subgraph doesn't join them.
+  claim if succeeds {
+    every gap in result.gaps {
+      query.has(gap.from)
+        and query.has(gap.to)
+        and gap.from != gap.to
+        and not are_joined(graph, gap.from, gap.to, result.nodes)
+    }
+  }
+
+  claim if succeeds {
+    every a in query {
+      every b in query {
+        a == b
+          or are_joined(graph, a, b, result.nodes)
+          or result.gaps.any(gap => gap.is_between(a, b))
+      }
+    }
   }
 
   claim if succeeds {

@@ -3,6 +3,7 @@
 import ./gaps { Gap, find_gaps }
 import ./question { Question }
 import ./selection { select }
+import ./walks
 import ./weighted { Edge, Graph, Node }
 
 pub data Explanation {
@@ -23,8 +24,10 @@ pub fn answer(graph: Graph, question: Question) -> Explanation {
   proved require question.is_about(graph)
 
   chosen = select(graph, question)
+  nodes = names_of(graph, chosen.shown)
+  proof walks.joining_goes_both_ways(graph, graph.names_in(chosen.shown), nodes)
   Explanation {
-    nodes: names_of(graph, chosen.shown),
+    nodes,
     edges: edges_among(graph, chosen.shown),
     paths: chosen.paths.map(path => connection(graph, path)),
     gaps: find_gaps(graph, question, chosen.shown),

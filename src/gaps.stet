@@ -29,49 +29,59 @@ Gap is Shown {
   }
 }
 
-pub spec fn Gap.has_true_reason(self, graph: Graph, budget: Int, excluded: [Text]) -> Bool {
-  match @reason {
-    :unconnected => not are_connected(graph, @from, @to, excluded)
-    :too_long(needed) => needed > budget
-      and fit_in(needed, graph, @from, @to, excluded)
-      and not fit_in(needed - 1, graph, @from, @to, excluded)
-    :crowded_out => fit_in(budget, graph, @from, @to, excluded)
-  }
-}
-
 // The gaps between each pair of query nodes, in the query's order.
 pub fn find_gaps(graph: Graph, question: Question, shown: Set<Node>) -> List<Gap> {
   proved require question.is_about(graph)
-  claim every gap in result {
-    gap.has_true_reason(graph, question.budget, question.excluded)
+  claim every gap in result { is_real(graph, question, shown, gap) }
+  claim every a in question.query {
+    every b in question.query {
+      a == b or is_covered(graph, shown, result, a, b) or is_covered(graph, shown, result, b, a)
+    }
   }
 
   labels = groups_within(graph, shown, question.query)
   var gaps = List<Gap>()
   for at, from in question.query {
-    apart = question.query[at + 1..].filter(to => labels[to] != labels[from])
-    if apart.is_empty() { continue }
+    invariant every gap in gaps { is_real(graph, question, shown, gap) }
+    invariant every i in 0..at {
+      every j in i + 1..question.query.size {
+        is_covered(graph, shown, gaps, question.query[i], question.query[j])
+      }
+    }
 
-    sizes = shortest_path_sizes(graph, question, from)
-    for to in apart { gaps.push(gap_between(graph, question, from, to, sizes)) }
+    apart = question.query[at + 1..].filter(to => labels[to] != labels[from])
+    prove every to in question.query[at + 1..] { to != from }
+    prove every to in apart {
+      question.asks_about(to) and to != from and not joins(graph, shown, from, to)
+    }
+
+    if not apart.is_empty() { gaps.append(gaps_from(graph, question, from, apart)) }
   }
 
   gaps
 }
 
-fn gap_between(graph: Graph, question: Question, from: Node, to: Node, sizes: [Int?]) -> Gap {
-  proved require question.is_about(graph), are_shortest(graph, question, from, sizes)
-  claim graph.names.position(result.from) == from and graph.names.position(result.to) == to
-  claim result.has_true_reason(graph, question.budget, question.excluded)
-
-  gap = Gap {
-    from: graph.name(from),
-    to: graph.name(to),
-    reason: reason_for(sizes[to], question.budget),
+fn gaps_from(graph: Graph, question: Question, from: Node, targets: [Node]) -> List<Gap> {
+  proved require question.is_about(graph), question.allows(from)
+  claim every to in targets { has_gap(graph, result, from, to) }
+  claim every gap in result {
+    graph.number(gap.from) == from
+      and targets.has(graph.number(gap.to))
+      and gap.has_true_reason(graph, question.budget, question.excluded)
   }
 
-  proof sizes_are_exact(graph, question, sizes, gap.from, gap.to)
-  gap
+  sizes = shortest_path_sizes(graph, question, from)
+  var gaps = List<Gap>()
+  for at, to in targets {
+    invariant every done in targets[..at] { has_gap(graph, gaps, from, done) }
+
+    reason = reason_for(sizes[to], question.budget)
+    gap = Gap { from: graph.name(from), to: graph.name(to), reason }
+    proof sizes_are_exact(graph, question, sizes, gap.from, gap.to)
+    gaps.push(gap)
+  }
+
+  gaps
 }
 
 fn reason_for(shortest: Int?, budget: Int) -> Reason {
@@ -137,4 +147,41 @@ fn expand(
   }
 
   reached
+}
+
+// The claims above are written in these terms.
+
+pub spec fn Gap.is_between(self, a: Text, b: Text) -> Bool {
+  (@from == a and @to == b) or (@from == b and @to == a)
+}
+
+pub spec fn Gap.has_true_reason(self, graph: Graph, budget: Int, excluded: [Text]) -> Bool {
+  opaque
+  match @reason {
+    :unconnected => not are_connected(graph, @from, @to, excluded)
+    :too_long(needed) => needed > budget
+      and fit_in(needed, graph, @from, @to, excluded)
+      and not fit_in(needed - 1, graph, @from, @to, excluded)
+    :crowded_out => fit_in(budget, graph, @from, @to, excluded)
+  }
+}
+
+// Whether a gap is between two query nodes that the subgraph doesn't join, and says why.
+pub spec fn is_real(graph: Graph, question: Question, shown: Set<Node>, gap: Gap) -> Bool {
+  (from, to) = (graph.number(gap.from), graph.number(gap.to))
+  question.asks_about(from)
+    and question.asks_about(to)
+    and from != to
+    and not joins(graph, shown, from, to)
+    and gap.has_true_reason(graph, question.budget, question.excluded)
+}
+
+pub spec fn is_covered(graph: Graph, shown: Set<Node>, gaps: [Gap], from: Node, to: Node) -> Bool {
+  joins(graph, shown, from, to) or has_gap(graph, gaps, from, to)
+}
+
+spec fn has_gap(graph: Graph, gaps: [Gap], from: Node, to: Node) -> Bool {
+  any gap in gaps {
+    graph.number(gap.from) == from and graph.number(gap.to) == to
+  }
 }

@@ -44,6 +44,10 @@ pub fn Question.new(graph: Graph, query: [Text], budget: Int, excluded: [Text]) 
       and roles_match(result.roles, graph, query, excluded)
   }
 
+  claim if succeeds {
+    every name in query { result.query.has(graph.number(name)) }
+  }
+
   if budget < 0 { fail :negative_budget }
 
   var roles = List.filled(graph.names.size, Role.ordinary)

@@ -73,3 +73,26 @@ pub proof fn end_to_end(graph: Graph, from: Text, a: Text, b: Text, to: Text, sh
     prove whole.connects(graph, from, to) and whole.stays_in(shown)
   }
 }
+
+// Neither the order of the ends nor that of the shown nodes matters.
+pub proof fn joining_goes_both_ways(graph: Graph, shown: [Text], same: [Text]) {
+  require every name: Text { shown.has(name) == same.has(name) }
+  claim every a: Text {
+    every b: Text {
+      are_joined(graph, a, b, shown) == are_joined(graph, a, b, same)
+    }
+  }
+
+  claim every a: Text {
+    every b: Text {
+      if are_joined(graph, a, b, same) { are_joined(graph, b, a, same) }
+    }
+  } by {
+    prove every walk: Walk {
+      if walk.connects(graph, a, b) and walk.stays_in(same) { are_joined(graph, b, a, same) }
+    } by {
+      back = Walk { nodes: walk.nodes.reversed() }
+      prove back.connects(graph, b, a) and back.stays_in(same)
+    }
+  }
+}
