@@ -61,13 +61,24 @@ pub fn explain(graph: Graph, query: [Text], budget: Int, excluded: [Text] = []) 
     }
   }
 
-  // An excluded node isn't shown, so it isn't on a path or an edge either.
+  // The edges are exactly the graph's edges between the nodes that are shown.
   claim if succeeds {
-    every node in result.nodes { not excluded.has(node) }
+    every edge in result.edges {
+      result.nodes.has(edge.from) and result.nodes.has(edge.to) and graph.links(edge.from, edge.to)
+    }
   }
 
   claim if succeeds {
-    every edge in result.edges { result.nodes.has(edge.from) and result.nodes.has(edge.to) }
+    every a in result.nodes {
+      every b in result.nodes {
+        not graph.links(a, b) or result.edges.any(edge => edge.joins(a, b))
+      }
+    }
+  }
+
+  // An excluded node isn't shown, so it isn't on a path or an edge either.
+  claim if succeeds {
+    every node in result.nodes { not excluded.has(node) }
   }
 
   // Two different query nodes have a gap exactly when the subgraph doesn't join them.

@@ -48,6 +48,14 @@ fn edges_among(graph: Graph, nodes: Set<Node>) -> List<Edge> {
       and graph.links(edge.from, edge.to)
   }
 
+  claim every a: Text {
+    every b: Text {
+      if graph.is_among(a, nodes) and graph.is_among(b, nodes) and graph.links(a, b) {
+        result.any(edge => edge.joins(a, b))
+      }
+    }
+  }
+
   graph.links_among(nodes).map(link => {
     Edge { from: graph.name(link.from), to: graph.name(link.to), weight: link.weight }
   })

@@ -132,9 +132,24 @@ internal fn Graph.links_among(self, nodes: Set<Node>) -> List<Link> {
     nodes.has(link.from) and nodes.has(link.to) and @has_edge(link.from, link.to)
   }
 
+  claim every a in nodes {
+    every b in nodes { not @has_edge(a, b) or has_link(result, a, b) }
+  }
+
   var links = List<Link>()
   for position, from in nodes.keys() {
-    for at, to in @neighbors(from) {
+    invariant every a in nodes.keys()[..position] {
+      every b in nodes { not @has_edge(a, b) or has_link(links, a, b) }
+    }
+
+    neighbors = @neighbors(from)
+    for at, to in neighbors {
+      invariant every a in nodes.keys()[..position] {
+        every b in nodes { not @has_edge(a, b) or has_link(links, a, b) }
+      }
+
+      invariant every b in neighbors[..at] { not nodes.has(b) or has_link(links, from, b) }
+
       if nodes.position(Int(to)) is some(other) and other > position {
         links.push(Link { from, to, weight: @weights.value_at(@network.out_edges(from)[at]) })
       }
@@ -221,6 +236,12 @@ internal spec fn Graph.has_walk(self, walk: [Node]) -> Bool {
 
 internal spec fn Graph.has_path(self, path: [Node]) -> Bool {
   @has_walk(path) and path.all_distinct(node => node)
+}
+
+internal spec fn has_link(links: [Link], a: Node, b: Node) -> Bool {
+  any link in links {
+    (link.from == a and link.to == b) or (link.from == b and link.to == a)
+  }
 }
 
 spec fn leads_to(network: Network, from: Node, to: Node) -> Bool {
