@@ -1,14 +1,20 @@
 // Lower bounds on what it takes to finish a path from each node, which steer the search, as in A*.
 
+part proofs/guide
+
 import ./question { Question }
-import ./weighted { Graph, Node }
+import ./search { count_new }
+import ./weighted { Cost, Graph, Node }
 
 // The cost of getting to a target.
-type Exit { target: Node, cost: F64 }
+type Exit { target: Node, cost: Cost }
 
 // A node's cheapest exits to two different targets. Two are enough to answer "which is the
 // cheapest, apart from this one?"
 type Exits { first: Exit? = none, second: Exit? = none }
+  claim if @second is some(second) {
+    @first is some(first) and first.target != second.target and first.cost <= second.cost
+  }
 
 type Visit { node: Node, exit: Exit }
 
@@ -17,8 +23,20 @@ pub type Guide { exits: List<Exits> }
 // A guide to the query nodes. It ignores what's shown, so it serves for a whole question. The first
 // query node isn't a target, since the search finds that one's paths by starting there.
 pub fn Guide.new(graph: Graph, question: Question) -> Guide {
+  claim result.knows_every_finish(graph, question)
+
   targets = question.query[1..].map(target => Exit { target, cost: 0.0 })
-  guide_to(graph, targets, node => question.roles[node] is :ordinary, cost => cost)
+  is_open = question.roles.map(role => role is :ordinary)
+  guide = guide_to(graph, targets, is_open, cost => cost)
+  prove every walk: List<Node> {
+    if question.is_finish(graph, walk) {
+      guide.reaches(walk[0], walk[walk.size - 1], F64.infinity())
+    }
+  } by {
+    cost_spreads(graph, guide, is_open, walk)
+  }
+
+  guide
 }
 
 // The least cost from `node` by way of a target other than `barred`, or none if there's no way.
@@ -36,43 +54,80 @@ pub data Lookahead {
 }
 
 pub fn Guide.look_ahead(self, graph: Graph, question: Question, shown: Set<Node>) -> Lookahead {
-  by_cost = Set.of(question.query).union(shown).filter_map(target => {
-    @exits[target].first.map(exit => Exit { target, cost: exit.cost })
-  })
+  claim if @knows_every_finish(graph, question) {
+    result.knows_every_finish(graph, question, shown)
+  }
 
+  by_cost = @exits_at(Set.of(question.query).union(shown))
   by_count =
     by_cost.map(exit => Exit { ..exit, cost: if shown.has(exit.target) { 0.0 } else { 1.0 } })
   is_open = List.filled_by(
     question.roles.size,
     node => question.roles[node] is :ordinary and not shown.has(node),
   )
-  Lookahead {
-    costs: guide_to(graph, by_cost, node => is_open[node], cost => cost),
-    new_nodes: guide_to(graph, by_count, node => is_open[node], _ => 1.0),
+  costs = guide_to(graph, by_cost, is_open, cost => cost)
+  new_nodes = guide_to(graph, by_count, is_open, _ => 1.0)
+  ahead = Lookahead { costs, new_nodes }
+  prove every exit in by_cost { ahead.stops_at(shown, exit.target) }
+  prove every walk: List<Node> {
+    if @knows_every_finish(graph, question) and question.is_finish(graph, walk) {
+      ahead.knows(shown, walk)
+    }
+  } by {
+    lookahead_spreads(graph, question, shown, self, ahead, is_open, walk)
   }
+
+  ahead
+}
+
+// Makes a target of each of these nodes that has a way to finish, at the cost of its cheapest.
+fn Guide.exits_at(self, nodes: Set<Node>) -> List<Exit> {
+  claim result.all_distinct(exit => exit.target)
+  claim every node, held in @exits {
+    held.first is none or not nodes.has(node) or result.any(exit => exit.target == node)
+  }
+
+  nodes.filter_map(target => @exits[target].first.map(exit => Exit { target, cost: exit.cost }))
 }
 
 // Runs Dijkstra's algorithm backward from all of the targets at once. `charge` says what to count
 // for a step of a given cost.
-fn guide_to(
-  graph: Graph,
-  targets: [Exit],
-  is_open: fn(Node) -> Bool,
-  charge: fn(F64) -> F64,
-) -> Guide {
+fn guide_to(graph: Graph, targets: [Exit], is_open: [Bool], charge: fn(Cost) -> Cost) -> Guide {
+  spec most = charge(F64.infinity())
+
+  proved require targets.all_distinct(exit => exit.target)
+  claim every exit in targets { result.reaches(exit.target, exit.target, exit.cost) }
+  claim has_spread(graph, result.exits, is_open, most, [])
+
   var exits = List.filled(graph.names.size, Exits {}), queue = Heap<Visit>()
-  for exit in targets {
-    exits[exit.target].first = exit
+  for at, exit in targets {
+    invariant every done in targets[..at] { covers(exits, done.target, done.target, done.cost) }
+    invariant every node, held in exits {
+      held.second is none
+        and (held.first is none
+          or queue.items().any(visit => visit.node == node and held.first == visit.exit))
+    }
+
+    exits[exit.target] = Exits { first: exit }
     queue.push(Visit { node: exit.target, exit }, is_cheaper)
   }
 
   while queue.pop(is_cheaper) is some(visit) {
+    invariant every exit in targets { covers(exits, exit.target, exit.target, exit.cost) }
+    invariant has_spread(graph, exits, is_open, most, queue.items())
+
     if not exits[visit.node].has(visit.exit) { continue }
 
     costs = graph.arrival_costs(visit.node)
-    for at, node in graph.neighbors(visit.node) {
+    neighbors = graph.neighbors(visit.node)
+    for at, node in neighbors {
+      invariant every exit in targets { covers(exits, exit.target, exit.target, exit.cost) }
+      invariant has_spread(graph, exits, is_open, most, queue.items() + [visit])
+      invariant every seen in neighbors[..at] { is_offered(exits, is_open, most, visit.exit, seen) }
+
       exit = Exit { ..visit.exit, cost: visit.exit.cost + charge(costs[at]) }
-      if is_open(node) and exits[node].offer(exit) { queue.push(Visit { node, exit }, is_cheaper) }
+      prove exit.cost <= visit.exit.cost + most
+      if is_open[node] and exits[node].offer(exit) { queue.push(Visit { node, exit }, is_cheaper) }
     }
   }
 
@@ -85,6 +140,17 @@ fn Exits.has(self, exit: Exit) -> Bool { @first == exit or @second == exit }
 
 // Keeps an exit if it's one of the best two, and returns whether it did.
 fn Exits.offer(edit self, exit: Exit) -> Bool {
+  claim @covers(exit.target, exit.cost)
+  claim every target: Node {
+    every cost: F64 {
+      if (old self).covers(target, cost) { @covers(target, cost) }
+    }
+  }
+
+  claim every other: Exit {
+    if @has(other) { (old self).has(other) or (result and other == exit) }
+  }
+
   has_same_target = @first?.target == exit.target
   if exit.beats(@first) {
     if not has_same_target { @second = @first }
@@ -97,4 +163,47 @@ fn Exits.offer(edit self, exit: Exit) -> Bool {
   true
 }
 
-fn Exit.beats(self, other: Exit?) -> Bool { @cost < (other?.cost else F64.infinity()) }
+fn Exit.beats(self, other: Exit?) -> Bool {
+  rival = other else return true
+  @cost < rival.cost
+}
+
+// The claims above are written in these terms.
+
+// Whether `least` is at most `cost` at this node, so long as `target` isn't the one that's barred.
+pub spec fn Guide.reaches(self, node: Node, target: Node, cost: F64) -> Bool {
+  covers(@exits, node, target, cost)
+}
+
+pub spec fn Guide.knows_every_finish(self, graph: Graph, question: Question) -> Bool {
+  every walk: List<Node> {
+    if question.is_finish(graph, walk) { @reaches(walk[0], walk[walk.size - 1], F64.infinity()) }
+  }
+}
+
+pub spec fn Lookahead.knows_every_finish(
+  self,
+  graph: Graph,
+  question: Question,
+  shown: Set<Node>,
+) -> Bool {
+  every walk: List<Node> {
+    if question.is_finish(graph, walk) { @knows(shown, walk) }
+  }
+}
+
+// Whether it sees a way on from a walk's start, and expects no more new nodes than the walk has.
+pub spec fn Lookahead.knows(self, shown: Set<Node>, walk: [Node]) -> Bool {
+  1 <= walk.size <= 1 << 48
+    and @costs.reaches(walk[0], first_stop(shown, walk), F64.infinity())
+    and @new_nodes.reaches(walk[0], first_stop(shown, walk), F64(count_new(shown, walk)))
+}
+
+// Where the run of new nodes at the start of a walk ends.
+pub spec fn first_stop(shown: Set<Node>, walk: [Node]) -> Node {
+  claim walk.is_empty() or walk.has(result)
+  claim walk.is_empty() or shown.has(result) or result == walk[walk.size - 1]
+
+  first = walk.first() else return -1
+  if walk.size == 1 or shown.has(first) { first } else { first_stop(shown, walk[1..]) }
+}

@@ -117,3 +117,11 @@ pub spec fn Question.admits(self, path: [Node]) -> Bool {
     and path[0] != path[path.size - 1]
     and every node in path { @allows(node) }
 }
+
+// Whether a walk leads through ordinary nodes to a query node other than the first.
+pub spec fn Question.is_finish(self, graph: Graph, walk: [Node]) -> Bool {
+  walk.size >= 1
+    and graph.has_walk(walk)
+    and @query[1..].has(walk[walk.size - 1])
+    and every at in 0..walk.size - 1 { @roles.get(walk[at]) == :ordinary }
+}

@@ -13,6 +13,10 @@ const cost_unit = 1.0 / F64(1 << 40)
 // A node's number. Nodes are numbered from 0, in the order that the edges first name them.
 pub type Node = Int
 
+// What a step costs, or several steps together. The searches rely on it never being negative or
+// NaN.
+pub type Cost = F64 where it >= 0.0
+
 // An edge has no direction. A greater weight means a closer relationship.
 pub data Edge { from: Text, to: Text, weight: F64 = 1.0 }
 
@@ -41,8 +45,8 @@ pub type Graph {
   totals: List<F64>,
   network: Network,
   // The cost of the step to each of `network.graph.targets`, and of the step back.
-  outward_costs: List<F64>,
-  inward_costs: List<F64>,
+  outward_costs: List<Cost>,
+  inward_costs: List<Cost>,
 }
   claim @network.graph.node_count == @names.size
   claim is_undirected(@network)
@@ -89,7 +93,7 @@ pub fn Graph.new(edges: [Edge]) -> Graph fails GraphError {
   }
 
   network = Network.undirected(names.size, weights.keys()) else fail :too_large
-  var outward_costs = List<F64>(), inward_costs = List<F64>()
+  var outward_costs = List<Cost>(), inward_costs = List<Cost>()
   for node, total in totals {
     for at, neighbor in network.successors(node) {
       weight = weights.value_at(network.out_edges(node)[at])
@@ -182,13 +186,13 @@ fn share(strength: F64, weight: F64, total: F64) -> F64 {
 // path underflows. A path costs its first node's `start_cost`, plus the cost of each step.
 internal fn Graph.start_cost(self, node: Node) -> F64 { cost_of(@totals[node], 1.0) }
 
-// The cost of the step to each of a node's neighbors. None is negative.
-internal fn Graph.step_costs(self, node: Node) -> [F64] {
+// The cost of the step to each of a node's neighbors.
+internal fn Graph.step_costs(self, node: Node) -> [Cost] {
   @outward_costs[@network.graph.first_edge(node)..@network.graph.first_edge(node + 1)]
 }
 
 // The cost of the step from each of a node's neighbors.
-internal fn Graph.arrival_costs(self, node: Node) -> [F64] {
+internal fn Graph.arrival_costs(self, node: Node) -> [Cost] {
   @inward_costs[@network.graph.first_edge(node)..@network.graph.first_edge(node + 1)]
 }
 
