@@ -8,7 +8,9 @@
 // by then. If the winner still repeats a node, that node is watched too, and the search runs again.
 // No real path is ever ruled out, so the first winner with no repeat is the best one.
 
-import ./guide { Guide, Lookahead }
+part proofs/search
+
+import ./guide { Guide, Lookahead, first_stop }
 import ./question { Question }
 import ./weighted { Graph, Node }
 
@@ -47,11 +49,15 @@ type Search {
   // The best trail so far that has reached another query node.
   best: Candidate? = none,
 }
+  claim @guide.knows_every_finish(@graph, @question)
+  claim if @lookahead is some(ahead) { ahead.knows_every_finish(@graph, @question, @shown) }
 
 // Returns the best path that has a node which isn't shown yet, and keeps within the budget. It runs
 // from the earlier of its query nodes to the later.
 pub fn best_path(graph: Graph, question: Question, guide: Guide, shown: Set<Node>) -> List<Node>? {
+  proved require guide.knows_every_finish(graph, question)
   claim if result is some(path) { can_add(question, shown, path) and graph.has_path(path) }
+  claim if result is none { is_exhausted(graph, question, shown) }
 
   Search { graph, question, guide, shown, patience: graph.names.size }.run()
 }
@@ -60,6 +66,8 @@ fn Search.run(take self) -> List<Node>? {
   claim if result is some(path) {
     can_add(old @question, old @shown, path) and (old @graph).has_path(path)
   }
+
+  claim if result is none { is_exhausted(old @graph, old @question, old @shown) }
 
   loop {
     walk = try @best_walk()
@@ -89,10 +97,12 @@ fn in_query_order(question: Question, path: [Node]) -> List<Node> {
 
 fn Search.best_walk(edit self) -> List<Node>? {
   claim if result is some(path) { can_add(@question, @shown, path) and @graph.has_walk(path) }
+  claim if result is none { is_exhausted(@graph, @question, @shown) }
 
   @start()
   while @queue.pop(is_more_promising) is some(candidate) and @could_win(candidate.bound) {
     invariant @is_sound()
+    invariant @misses_nothing()
 
     if not @is_redundant(candidate.trail) { @extend(candidate.trail) }
     if @lookahead is none and @settled.size + @queue.size > @patience {
@@ -101,12 +111,13 @@ fn Search.best_walk(edit self) -> List<Node>? {
     }
   }
 
+  proof nothing_is_left(self)
   @nodes_of((try @best).trail)
 }
 
 // Forgets every trail, and sets out from the query nodes.
 fn Search.start(edit self) {
-  claim @is_sound()
+  claim @is_sound() and @misses_nothing()
 
   @queue.clear()
   @settled.clear()
@@ -115,6 +126,10 @@ fn Search.start(edit self) {
 
   // A path is as strong in both directions, so none has to start at the last query node.
   for at in 0..@question.query.size - 1 {
+    invariant @is_sound()
+    invariant every trail in @settled { @has_tried(trail) }
+    invariant @has_set_out(@question.query[..at])
+
     origin = @question.query[at]
     cost = @graph.start_cost(origin)
     new_nodes = Int(not @shown.has(origin))
@@ -124,7 +139,10 @@ fn Search.start(edit self) {
 
 fn is_more_promising(a: Candidate, b: Candidate) -> Bool { a.bound < b.bound }
 
-fn Search.could_win(self, bound: F64) -> Bool { bound < (@best?.bound else F64.infinity()) }
+fn Search.could_win(self, bound: F64) -> Bool {
+  best = @best else return true
+  bound < best.bound
+}
 
 // The negated logarithm of strength per new node, so lower is better. A trail with no new node has
 // one still to come.
@@ -134,6 +152,10 @@ fn Search.room(self) -> Int { @question.budget - @shown.size }
 
 // The lowest score that a trail could finish with, or none if it can't finish.
 fn Search.bound(self, trail: Trail) -> F64? {
+  claim every walk: List<Node> {
+    if is_on_course(@graph, @question, @shown, trail, walk) { result is not none }
+  }
+
   var cost_to_finish = try @guide.least(trail.node, trail.origin), new_nodes = trail.new_nodes
   if @lookahead is some(ahead) and not @shown.has(trail.node) {
     barred = trail.departure else trail.origin
@@ -150,14 +172,19 @@ fn Search.bound(self, trail: Trail) -> F64? {
 fn Search.extend(edit self, trail: Trail) {
   proved require @is_sound(), @is_traceable(trail)
   claim @is_sound()
+  claim identical(@settled, old @settled + [trail]) and @has_tried(trail)
+  claim @pursues_all_of(old self)
 
   position = @settled.size
   @settled.push(trail)
   @settled_at.get_or_insert(trail.node, []).push(position)
 
   costs = @graph.step_costs(trail.node)
-  for at, neighbor in @graph.neighbors(trail.node) {
+  neighbors = @graph.neighbors(trail.node)
+  for at, neighbor in neighbors {
     invariant @is_sound()
+    invariant @pursues_all_of(old self)
+    invariant every seen in neighbors[..at] { @has_tried_step(trail, seen) }
 
     next = @step(trail, position, neighbor, costs[at]) else continue
     bound = @bound(next) else continue
@@ -174,14 +201,22 @@ fn Search.extend(edit self, trail: Trail) {
 
 // The trail that goes on to `node`, if that's allowed.
 fn Search.step(self, trail: Trail, position: Int, node: Node, cost: F64) -> Trail? {
+  proved require is_plausible(@shown, trail)
   claim if result is some(next) {
     next.node == node
+      and is_plausible(@shown, next)
       and next.origin == trail.origin
       and next.previous == position
       and @question.allows(node)
       and node != trail.origin
       and next.new_nodes == trail.new_nodes + Int(not @shown.has(node))
       and next.new_nodes <= @room()
+  }
+
+  claim every rest: List<Node> {
+    if can_finish(@graph, @question, @shown, trail, rest) and rest[0] == node {
+      result is some(next) and is_on_course(@graph, @question, @shown, next, rest)
+    }
   }
 
   if @question.roles[node] is :excluded { return none }
@@ -200,9 +235,20 @@ fn Search.step(self, trail: Trail, position: Int, node: Node, cost: F64) -> Trai
 
 // Whether, however this trail goes on, a settled one could go the same way and do as well.
 fn Search.is_redundant(self, trail: Trail) -> Bool {
+  proved require @is_sound()
+  claim if result {
+    every rest: List<Node> {
+      if can_finish(@graph, @question, @shown, trail, rest) { @has_settled_for(rest) }
+    }
+  }
+
   positions = @settled_at.get(trail.node) else return false
   var other_departure: Node? = none
   for position in positions {
+    invariant other_departure is none or any other in @settled {
+      other.node == trail.node and other.is_as_good_as(trail) and other.departure == other_departure
+    }
+
     rival = @settled[position]
     if not rival.is_as_good_as(trail) { continue }
     if rival.departure is none or rival.departure == trail.departure { return true }
@@ -258,8 +304,26 @@ pub spec fn can_add(question: Question, shown: Set<Node>, path: [Node]) -> Bool 
   question.admits(path) and shown.size + count_new(shown, path) <= question.budget
 }
 
+// Whether no path with a new node fits, of those that the search looks at.
+pub spec fn is_exhausted(graph: Graph, question: Question, shown: Set<Node>) -> Bool {
+  every path: List<Node> { not is_wanted(graph, question, shown, path) }
+}
+
+// The search looks at the paths that meet no query node on the way, apart from those that start at
+// the last query node or end at the first.
+pub spec fn is_wanted(graph: Graph, question: Question, shown: Set<Node>, path: [Node]) -> Bool {
+  path.size >= 2
+    and graph.has_path(path)
+    and question.query[..question.query.size - 1].has(path[0])
+    and question.is_finish(graph, path[1..])
+    and 0 < count_new(shown, path) <= question.budget - shown.size
+}
+
 spec fn Search.is_sound(self) -> Bool {
   (every trail in @settled { @is_traceable(trail) })
+    and (every node, positions in @settled_at {
+      every at in positions { @settled.get(at)?.node == node }
+    })
     and (every candidate in @queue.items() { @is_traceable(candidate.trail) })
     and if @best is some(best) { @is_finished(best.trail) } else { true }
 }
@@ -268,13 +332,16 @@ spec fn Search.is_sound(self) -> Bool {
 // and count of new nodes.
 spec fn Search.is_traceable(self, trail: Trail) -> Bool {
   earlier = trail.new_nodes - Int(not @shown.has(trail.node))
-  @question.allows(trail.node) and @question.asks_about(trail.origin) and match trail.previous {
-    none => trail.node == trail.origin and earlier == 0
-    some(at) => 0 <= at < @settled.size
-      and @graph.has_edge(@settled[at].node, trail.node)
-      and @settled[at].origin == trail.origin
-      and @settled[at].new_nodes == earlier
-  }
+  is_plausible(@shown, trail)
+    and @question.allows(trail.node)
+    and @question.asks_about(trail.origin)
+    and match trail.previous {
+      none => trail.node == trail.origin and earlier == 0
+      some(at) => 0 <= at < @settled.size
+        and @graph.has_edge(@settled[at].node, trail.node)
+        and @settled[at].origin == trail.origin
+        and @settled[at].new_nodes == earlier
+    }
 }
 
 spec fn Search.is_finished(self, trail: Trail) -> Bool {

@@ -19,6 +19,7 @@ pub type Selection {
 
 pub fn select(graph: Graph, question: Question) -> Selection {
   claim result.obeys(graph, question)
+  claim search.is_exhausted(graph, question, result.shown)
 
   guide = Guide.new(graph, question)
   var selection = Selection {}

@@ -1,0 +1,106 @@
+// The proof that the search only comes back with nothing when no path fits. For each path that
+// does, some trail is always able to follow the rest of it, until one gets to a query node.
+
+part of search
+
+spec fn is_plausible(shown: Set<Node>, trail: Trail) -> Bool {
+  trail.new_nodes >= Int(not shown.has(trail.node))
+    and if trail.departure is some(node) { shown.has(node) } else { true }
+}
+
+// Whether nothing that a trail remembers would stop it from going on by way of `rest`.
+spec fn can_finish(
+  graph: Graph,
+  question: Question,
+  shown: Set<Node>,
+  trail: Trail,
+  rest: [Node],
+) -> Bool {
+  question.is_finish(graph, rest)
+    and graph.has_edge(trail.node, rest[0])
+    and rest.all_distinct(node => node)
+    and (every node in rest {
+      node != trail.node and node != trail.origin and not trail.passed.has(node)
+    })
+    and trail.departure != first_stop(shown, rest)
+    and 0 < trail.new_nodes + count_new(shown, rest) <= question.budget - shown.size
+}
+
+// The same, for a trail that has just stepped onto the first node of `walk`.
+spec fn is_on_course(
+  graph: Graph,
+  question: Question,
+  shown: Set<Node>,
+  trail: Trail,
+  walk: [Node],
+) -> Bool {
+  question.is_finish(graph, walk)
+    and walk[0] == trail.node
+    and not walk.has(trail.origin)
+    and trail.departure != first_stop(shown, walk)
+    and 0 < trail.new_nodes + count_new(shown, walk[1..]) <= question.budget - shown.size
+    and (walk.size == 1 or can_finish(graph, question, shown, trail, walk[1..]))
+}
+
+spec fn Search.has_settled_for(self, rest: [Node]) -> Bool {
+  any trail in @settled { can_finish(@graph, @question, @shown, trail, rest) }
+}
+
+// Once there's a winner, the search won't come back with nothing, so it may drop any trail.
+spec fn Search.pursues(self, rest: [Node]) -> Bool {
+  @best is not none or @has_settled_for(rest) or any candidate in @queue.items() {
+    can_finish(@graph, @question, @shown, candidate.trail, rest)
+  }
+}
+
+spec fn Search.pursues_all_of(self, earlier: Search) -> Bool {
+  every rest: List<Node> {
+    if earlier.pursues(rest) { @pursues(rest) }
+  }
+}
+
+spec fn Search.has_tried_step(self, trail: Trail, node: Node) -> Bool {
+  every rest: List<Node> {
+    if can_finish(@graph, @question, @shown, trail, rest) and rest[0] == node {
+      @pursues(rest[1..])
+    }
+  }
+}
+
+spec fn Search.has_tried(self, trail: Trail) -> Bool {
+  every rest: List<Node> {
+    if can_finish(@graph, @question, @shown, trail, rest) { @pursues(rest[1..]) }
+  }
+}
+
+spec fn Search.has_set_out(self, origins: [Node]) -> Bool {
+  every path: List<Node> {
+    if is_wanted(@graph, @question, @shown, path) and origins.has(path[0]) { @pursues(path[1..]) }
+  }
+}
+
+spec fn Search.misses_nothing(self) -> Bool {
+  @has_set_out(@question.query[..@question.query.size - 1])
+    and every trail in @settled { @has_tried(trail) }
+}
+
+proof fn nothing_is_left(search: Search) {
+  require search.best is not none or (search.queue.items().is_empty() and search.misses_nothing())
+  claim search.best is not none or is_exhausted(search.graph, search.question, search.shown)
+
+  if search.best is none {
+    prove every rest: List<Node> { not search.pursues(rest) } by {
+      nothing_is_pursued(search, rest)
+    }
+  }
+}
+
+proof fn nothing_is_pursued(search: Search, rest: [Node]) {
+  require search.best is none,
+    search.queue.items().is_empty(),
+    search.misses_nothing(),
+    rest.size <= 1 << 48
+  claim not search.pursues(rest)
+
+  if rest.size > 0 { nothing_is_pursued(search, rest[1..]) }
+}
