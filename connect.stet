@@ -6,7 +6,7 @@ pub module
 import ./src/explanation
 import ./src/gaps
 import ./src/question { Question }
-import ./src/walks { are_joined }
+import ./src/walks { are_joined, could_be_added, is_query_path }
 import ./src/weighted
 
 pub type Edge = weighted.Edge
@@ -58,6 +58,15 @@ pub fn explain(graph: Graph, query: [Text], budget: Int, excluded: [Text] = []) 
   claim if succeeds {
     every path in result.paths {
       graph.links_all(path.nodes) and path.nodes.all_distinct(node => node)
+    }
+  }
+
+  // Choosing stops only when no more paths fit, so an answer is only empty if none fits at all.
+  claim if succeeds {
+    every path: List<Text> {
+      if is_query_path(graph, path, query, excluded) {
+        not could_be_added(path, result.nodes, budget)
+      }
     }
   }
 

@@ -1,9 +1,12 @@
 // The answer to a question, with its nodes named as the caller named them.
 
+part proofs/explanation
+
 import ./gaps { Gap, find_gaps }
 import ./question { Question }
+import ./search
 import ./selection { select }
-import ./walks
+import ./walks { could_be_added, is_query_path }
 import ./weighted { Edge, Graph, Node }
 
 pub data Explanation {
@@ -22,9 +25,11 @@ pub data Connection { nodes: List<Text>, strength: F64 }
 
 pub fn answer(graph: Graph, question: Question) -> Explanation {
   proved require question.is_about(graph)
+  claim is_full(graph, question, result.nodes)
 
   chosen = select(graph, question)
   nodes = names_of(graph, chosen.shown)
+  proof nothing_more_fits(graph, question, chosen.shown, nodes)
   proof walks.joining_goes_both_ways(graph, graph.names_in(chosen.shown), nodes)
   Explanation {
     nodes,
@@ -70,4 +75,12 @@ fn connection(graph: Graph, path: [Node]) -> Connection {
   }
 
   Connection { nodes: path.map(node => graph.name(node)), strength: graph.strength(path) }
+}
+
+pub spec fn is_full(graph: Graph, question: Question, shown: [Text]) -> Bool {
+  every path: List<Text> {
+    if is_query_path(graph, path, question.asked, question.excluded) {
+      not could_be_added(path, shown, question.budget)
+    }
+  }
 }

@@ -27,7 +27,8 @@ pub type Question {
   // One for each node of the graph.
   pub readonly roles: List<Role>,
   pub readonly budget: Int,
-  // What the caller excluded, for claims to refer to.
+  // The names that the caller gave, for claims to refer to.
+  pub readonly asked: ProofOnly<List<Text>>,
   pub readonly excluded: ProofOnly<List<Text>>,
 }
   claim @budget >= 0
@@ -40,6 +41,7 @@ pub fn Question.new(graph: Graph, query: [Text], budget: Int, excluded: [Text]) 
   claim succeeds == is_valid(graph, query, budget, excluded)
   claim if succeeds {
     result.budget == budget
+      and result.asked == query
       and result.excluded == excluded
       and roles_match(result.roles, graph, query, excluded)
   }
@@ -80,7 +82,7 @@ pub fn Question.new(graph: Graph, query: [Text], budget: Int, excluded: [Text]) 
   }
 
   if nodes.size < 2 { fail :too_few_query_nodes }
-  Question { query: nodes, roles, budget, excluded: proof_only(excluded) }
+  Question { query: nodes, roles, budget, asked: proof_only(query), excluded: proof_only(excluded) }
 }
 
 pub spec fn is_valid(graph: Graph, query: [Text], budget: Int, excluded: [Text]) -> Bool {
@@ -100,6 +102,7 @@ pub spec fn roles_match(roles: [Role], graph: Graph, query: [Text], excluded: [T
 pub spec fn Question.is_about(self, graph: Graph) -> Bool {
   @roles.size == graph.names.size and every node, role in @roles {
     (role is :excluded) == @excluded.has(graph.names.key_at(node))
+      and (role is :query) == @asked.has(graph.names.key_at(node))
   }
 }
 

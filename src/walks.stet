@@ -23,6 +23,21 @@ pub spec fn are_joined(graph: Graph, from: Text, to: Text, shown: [Text]) -> Boo
   any walk: Walk { walk.connects(graph, from, to) and walk.stays_in(shown) }
 }
 
+// Whether these nodes are a path between two different query nodes, with none that's excluded.
+pub spec fn is_query_path(graph: Graph, nodes: [Text], query: [Text], excluded: [Text]) -> Bool {
+  nodes.size >= 2
+    and query.has(nodes[0])
+    and query.has(nodes[nodes.size - 1])
+    and graph.links_all(nodes)
+    and nodes.all_distinct(node => node)
+    and every node in nodes { not excluded.has(node) }
+}
+
+// Whether a path would bring a new node, and keep within the budget.
+pub spec fn could_be_added(path: [Text], shown: [Text], budget: Int) -> Bool {
+  0 < path.count(node => not shown.has(node)) <= budget - shown.size
+}
+
 pub spec fn are_connected(graph: Graph, from: Text, to: Text, excluded: [Text]) -> Bool {
   any walk: Walk { walk.connects(graph, from, to) and walk.avoids(excluded) }
 }

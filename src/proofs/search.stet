@@ -104,3 +104,26 @@ proof fn nothing_is_pursued(search: Search, rest: [Node]) {
 
   if rest.size > 0 { nothing_is_pursued(search, rest[1..]) }
 }
+
+// The paths that the search doesn't look at can't fit either. One that passes through a query node
+// has a part that would, and one that runs backward would in reverse.
+pub proof fn no_path_fits(graph: Graph, question: Question, shown: Set<Node>, path: [Node]) {
+  require is_exhausted(graph, question, shown),
+    graph.has_path(path),
+    question.admits(path),
+    path.size <= 1 << 48
+  decreases path.size
+  claim not (0 < count_new(shown, path) <= question.budget - shown.size)
+
+  if path[1..path.size - 1].find_where(node => question.asks_about(node)) is some(at) {
+    no_path_fits(graph, question, shown, path[..at + 2])
+    no_path_fits(graph, question, shown, path[at + 1..])
+  } else {
+    prove every at in 1..path.size - 1 { question.roles.get(path[at]) == :ordinary }
+    back = path.reversed()
+    prove graph.has_path(back) and count_new(shown, back) == count_new(shown, path)
+    prove not is_wanted(graph, question, shown, path)
+      and not is_wanted(graph, question, shown, back)
+    prove question.query.has(path[0]) and question.query.has(back[0])
+  }
+}
