@@ -111,3 +111,41 @@ pub proof fn joining_goes_both_ways(graph: Graph, shown: [Text], same: [Text]) {
     }
   }
 }
+
+// Cutting out a walk's loops leaves a path.
+pub proof fn a_path_fits(
+  size: Int,
+  graph: Graph,
+  query: [Text],
+  a: Text,
+  b: Text,
+  excluded: [Text],
+) {
+  require query.has(a), query.has(b), a != b, fit_in(size, graph, a, b, excluded)
+  decreases max(size, 0)
+  claim any path: List<Text> {
+    is_query_path(graph, path, query, excluded) and path.size <= size
+  }
+
+  if fit_in(size - 1, graph, a, b, excluded) {
+    a_path_fits(size - 1, graph, query, a, b, excluded)
+  } else {
+    prove every walk: Walk {
+      if walk.connects(graph, a, b) and walk.avoids(excluded) and walk.nodes.size <= size {
+        is_query_path(graph, walk.nodes, query, excluded) and walk.nodes.size <= graph.names.size
+      }
+    } by {
+      prove every j in 0..walk.nodes.size {
+        every i in 0..j {
+          if walk.nodes[i] == walk.nodes[j] { false }
+        }
+      } by {
+        shorter = Walk { nodes: walk.nodes[..i] + walk.nodes[j..] }
+        prove shorter.connects(graph, a, b) and shorter.avoids(excluded)
+      }
+
+      prove every name in walk.nodes { graph.knows(name) }
+      pigeonhole(walk.nodes, name => name, graph.names.keys())
+    }
+  }
+}

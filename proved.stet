@@ -1,0 +1,52 @@
+// What must never happen to a caller, proved from the claims of `Graph.new` and `explain`.
+
+import ./connect { Edge, Graph, explain }
+import ./src/walks { Walk, are_joined, fit_in, is_query_path }
+
+// No listed path takes a step that the caller didn't supply.
+pub proof fn no_step_is_invented(edges: [Edge], query: [Text], budget: Int, excluded: [Text]) {
+  claim if Graph.new(edges) returns graph
+      and explain(graph, query, budget, excluded) returns answer {
+    every path in answer.paths {
+      every at in 1..path.nodes.size {
+        edges.any(edge => edge.joins(path.nodes[at - 1], path.nodes[at]))
+      }
+    }
+  }
+}
+
+// If any two query nodes are connected within the budget, the answer isn't empty.
+pub proof fn something_is_shown(
+  graph: Graph,
+  query: [Text],
+  budget: Int,
+  excluded: [Text],
+  a: Text,
+  b: Text,
+) {
+  require query.has(a), query.has(b), a != b, fit_in(budget, graph, a, b, excluded)
+  claim if explain(graph, query, budget, excluded) returns answer { not answer.paths.is_empty() }
+
+  walks.a_path_fits(budget, graph, query, a, b, excluded)
+}
+
+// A question about two nodes that are connected within the budget always gets them joined.
+pub proof fn a_pair_is_never_crowded_out(
+  graph: Graph,
+  a: Text,
+  b: Text,
+  budget: Int,
+  excluded: [Text],
+) {
+  require fit_in(budget, graph, a, b, excluded), a != b
+  claim if explain(graph, [a, b], budget, excluded) returns answer { answer.gaps.is_empty() }
+
+  if explain(graph, [a, b], budget, excluded) returns answer {
+    something_is_shown(graph, [a, b], budget, excluded, a, b)
+    walk = Walk { nodes: answer.paths[0].nodes }
+    prove walk.stays_in(answer.nodes) and (walk.connects(graph, a, b) or walk.connects(graph, b, a))
+    walks.joining_goes_both_ways(graph, answer.nodes, answer.nodes)
+    prove are_joined(graph, a, b, answer.nodes) and are_joined(graph, b, a, answer.nodes)
+    if answer.gaps.first() is some(gap) { prove gap.is_between(a, b) }
+  }
+}
