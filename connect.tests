@@ -1,3 +1,5 @@
+import random
+
 // "a-b-c c-d=2" has edges of weight 1 from a to b and from b to c, and one of weight 2.
 fn graph_of(sketch: Str) -> Graph {
   var edges = List<Edge>()
@@ -116,4 +118,20 @@ test "a refusal says what's wrong with the question" {
 fn refusal(graph: Graph, query: [Text], budget: Int, excluded: [Text] = []) -> Text? {
   _ = explain(graph, query, budget, excluded) catch e { return "{e}" }
   none
+}
+
+// The claims hold however long a search takes, so this is what notices one that blows up.
+test "a large graph with countless paths is answered within a test's time limit" {
+  spread = each(1, 20)  // A spread of 1 makes a great many paths tie.
+  var rng = random.new(1), edges = List<Edge>()
+  for row in 0..120 {
+    for column in 0..120 {
+      for to in ["{row + 1},{column}", "{row},{column + 1}"] {
+        edges.push(Edge { from: "{row},{column}", to, weight: F64(1 << rng.below(spread)) })
+      }
+    }
+  }
+
+  answer = explain(Graph.new(edges), ["30,30", "80,90"], 250)
+  expect answer.nodes.size == 250 and answer.gaps.is_empty()
 }
