@@ -46,7 +46,6 @@ pub proof fn a_pair_is_never_crowded_out(
     walk = Walk { nodes: answer.paths[0].nodes }
     prove walk.stays_in(answer.nodes) and (walk.connects(graph, a, b) or walk.connects(graph, b, a))
     walks.joining_goes_both_ways(graph, answer.nodes, answer.nodes)
-    prove are_joined(graph, a, b, answer.nodes) and are_joined(graph, b, a, answer.nodes)
     if answer.gaps.first() is some(gap) { prove gap.is_between(a, b) }
   }
 }

@@ -42,7 +42,6 @@ pub fn find_gaps(graph: Graph, question: Question, shown: Set<Node>) -> List<Gap
   labels = groups_within(graph, shown, question.query)
   var gaps = List<Gap>()
   for at, from in question.query {
-    invariant every gap in gaps { is_real(graph, question, shown, gap) }
     invariant every i in 0..at {
       every j in i + 1..question.query.size {
         is_covered(graph, shown, gaps, question.query[i], question.query[j])
@@ -72,9 +71,7 @@ fn gaps_from(graph: Graph, question: Question, from: Node, targets: [Node]) -> L
 
   sizes = shortest_path_sizes(graph, question, from)
   var gaps = List<Gap>()
-  for at, to in targets {
-    invariant every done in targets[..at] { has_gap(graph, gaps, from, done) }
-
+  for to in targets {
     reason = reason_for(sizes[to], question.budget)
     gap = Gap { from: graph.name(from), to: graph.name(to), reason }
     proof sizes_are_exact(graph, question, sizes, gap.from, gap.to)
@@ -132,7 +129,6 @@ fn expand(
   for node in frontier {
     neighbors = graph.neighbors(node)
     for at, next in neighbors {
-      invariant only_filled(old sizes, sizes, reached, size)
       invariant every found in reached {
         sizes.get(found) == some(some(size)) and follows(graph, question, frontier, found)
       }

@@ -68,7 +68,6 @@ pub fn Guide.look_ahead(self, graph: Graph, question: Question, shown: Set<Node>
   costs = guide_to(graph, by_cost, is_open, cost => cost)
   new_nodes = guide_to(graph, by_count, is_open, _ => 1.0)
   ahead = Lookahead { costs, new_nodes }
-  prove every exit in by_cost { ahead.stops_at(shown, exit.target) }
   prove every walk: List<Node> {
     if @knows_every_finish(graph, question) and question.is_finish(graph, walk) {
       ahead.knows(shown, walk)

@@ -82,7 +82,6 @@ fn first_repeated(walk: [Node]) -> Node? {
   var visits = Map<Node, Int>()
   for at, node in walk {
     invariant every other: Node { (visits.get(other) else 0) == walk[..at].count_of(other) }
-    invariant walk[..at].all_distinct(seen => seen) or any seen in walk[..at] { visits[seen] > 1 }
 
     visits.increment(node)
   }

@@ -148,10 +148,6 @@ internal fn Graph.links_among(self, nodes: Set<Node>) -> List<Link> {
 
     neighbors = @neighbors(from)
     for at, to in neighbors {
-      invariant every a in nodes.keys()[..position] {
-        every b in nodes { not @has_edge(a, b) or has_link(links, a, b) }
-      }
-
       invariant every b in neighbors[..at] { not nodes.has(b) or has_link(links, from, b) }
 
       if nodes.position(Int(to)) is some(other) and other > position {

@@ -117,9 +117,7 @@ proof fn lookahead_spreads(
 
   claim ahead.knows(shown, walk)
 
-  if walk.size == 1 or shown.has(walk[0]) {
-    prove guide.reaches(walk[0], walk[walk.size - 1], F64.infinity())
-  } else {
+  if walk.size > 1 and not shown.has(walk[0]) {
     lookahead_spreads(graph, question, shown, guide, ahead, is_open, walk[1..])
     (stop, count) = (first_stop(shown, walk), count_new(shown, walk[1..]))
     one_step_back(
@@ -133,12 +131,5 @@ proof fn lookahead_spreads(
       F64.infinity(),
     )
     one_step_back(graph, ahead.new_nodes, is_open, 1.0, walk[0], walk[1], stop, F64(count))
-    counting_is_exact(count)
-    prove count_new(shown, walk) == count + 1
   }
-}
-
-proof fn counting_is_exact(count: Int) {
-  require 0 <= count <= 1 << 48
-  claim F64(count) + 1.0 == F64(count + 1)
 }

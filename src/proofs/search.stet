@@ -120,10 +120,10 @@ pub proof fn no_path_fits(graph: Graph, question: Question, shown: Set<Node>, pa
     no_path_fits(graph, question, shown, path[at + 1..])
   } else {
     prove every at in 1..path.size - 1 { question.roles.get(path[at]) == :ordinary }
+
+    // Either this path or its reverse starts at the earlier query node.
     back = path.reversed()
     prove graph.has_path(back) and count_new(shown, back) == count_new(shown, path)
-    prove not is_wanted(graph, question, shown, path)
-      and not is_wanted(graph, question, shown, back)
     prove question.query.has(path[0]) and question.query.has(back[0])
   }
 }
