@@ -56,17 +56,30 @@ Build a `Graph` once, and ask it many questions. These times are from bench/main
 Each question passes over all of the graph that its nodes reach, and again for each query node that begins a gap. A path that's hard to find costs a few more passes. The search is exact, and has no polynomial bound in the budget, so limit the CPU time if strangers supply both the graph and the budget.
 
 ## What's proved
-For every answer that `explain` returns:
-- It has no more nodes than the budget.
-- Its nodes are exactly those on its listed paths, and each path runs between two different query nodes.
-- No excluded node is among its nodes, paths or edges.
+`Graph.new` refuses a weight exactly when it isn't finite and above 0. A graph that it builds has just the nodes that were named, and links two different nodes exactly when an edge between them was supplied. `explain` refuses a question for the reasons listed above, and for no other.
 
-The search that gives a gap its reason misses no path in the built graph: it never says `:unconnected` if there's a path, or `:too_long` if one fits the budget.
+For every answer that `explain` returns:
+- It has no more nodes than the budget, and none twice.
+- Its nodes are exactly those on its listed paths.
+- Each path runs between two different query nodes, follows supplied edges, and visits no node twice.
+- No excluded node is among its nodes, paths or edges.
+- No path between query nodes that avoids the excluded ones could bring a new node and still fit. So the answer is only empty if no path fits at all, and a question about two nodes always gets them joined if one does.
+- Its edges join exactly the pairs of its nodes that the graph links.
+- Two different query nodes have a gap exactly when the subgraph doesn't join them.
+- Each gap's reason is true of the paths that avoid the excluded nodes. `:unconnected` means that there's none, `:too_long(n)` that the shortest has exactly n nodes and that's over the budget, and `:crowded_out` that one fits the budget.
+
+The claims are on `explain` in connect.stet, on `Graph.new` in src/weighted.stet, and in proved.stet.
+
+**Where the proofs stop.** They're about calls that return. It isn't proved that a call ends or that it never panics, and they say nothing about weights or strengths in an answer. They take the claims of Stet's `graph` library as given.
 
 ## What's only tested
-- Paths follow the supplied edges and repeat no node, each is the best choice at its turn, and choosing stops only when none fits.
-- Strengths and the subgraph's edges are right.
-- The right pairs are reported as gaps, and a pair that's called `:too_long` or `:crowded_out` really has such a path.
-- The graph holds the edges that were supplied, valid questions get an answer, and invalid ones are refused.
+- Each path is the best choice at its turn, with hubs discounted.
+- Strengths and the edges' weights are right.
+- A direct edge between query nodes is listed as a path as soon as both are shown.
+- Nodes, paths and gaps are in the right order and direction, and no path, edge or gap is listed twice.
+- An error names the right problem, and `Graph.new` accepts a graph whose totals don't overflow. The limit of 2^30 isn't tested.
 
-The first three are compared, on thousands of small graphs, with a model that lists every path (tests/model.tests). Indexes and arithmetic that aren't proved safe are checked at run time.
+The first four are compared with a model that lists every path (tests/model.tests). It judges thousands of small graphs, and hundreds of larger ones with paths of over 40 nodes or answers of over 25 paths. Their weights are powers of two, fractions, a few parts in 10^9 apart, or hundreds of orders of magnitude apart. One more case has paths of 1,000 nodes.
+
+## What's checked at run time
+Indexes and arithmetic that aren't proved safe are checked, and so is the rule that no step of a path has a negative cost. A failed check panics.

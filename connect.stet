@@ -110,6 +110,7 @@ pub fn explain(graph: Graph, query: [Text], budget: Int, excluded: [Text] = []) 
     }
   }
 
+  // "Unconnected" means that no path exists, and "too long" that some do and none fits.
   claim if succeeds {
     every gap in result.gaps { gap.has_true_reason(graph, budget, excluded) }
   }
