@@ -79,7 +79,7 @@ The claims are on `explain` in connect.stet, on `Graph.new` in src/weighted.stet
 - Nodes, paths and gaps are in the right order and direction, and no path, edge or gap is listed twice.
 - An error names the right problem, and `Graph.new` accepts a graph whose totals don't overflow. The limit of 2^30 isn't tested.
 
-The first four are compared with a model that lists every path (tests/model.tests). It judges thousands of small graphs, and hundreds of larger ones with paths of over 40 nodes or answers of over 25 paths. Their weights are powers of two, fractions, a few parts in 10^9 apart, or hundreds of orders of magnitude apart. One more case has paths of 1,000 nodes.
+The first four are compared with a model that lists every path (tests/model.tests). It judges thousands of small graphs, and hundreds of larger ones with paths that reach 40 nodes or answers that reach 25 paths. Their weights are powers of two, fractions, a few parts in 10^9 apart, or hundreds of orders of magnitude apart. One more case has paths of 1,000 nodes.
 
 ## What's checked at run time
 Indexes and arithmetic that aren't proved safe are checked, and so is the rule that no step of a path has a negative cost. A failed check panics.
