@@ -135,3 +135,14 @@ test "a large graph with countless paths is answered within a test's time limit"
   answer = explain(Graph.new(edges), ["30,30", "80,90"], 250)
   expect answer.nodes.size == 250 and answer.gaps.is_empty()
 }
+
+test "a row of entries that each link to the next two is answered within a test's time limit" {
+  entries = List.filled_by(30, n => "{n}")
+  skips = List.filled_by(28, n => "{n}-{n + 2}")
+  answer = explain(graph_of("{entries.join("-")}=5 {skips.join(" ")}"), ["0", "1"], 30)
+
+  // Each path goes out by the even entries and comes back by the odd ones, one further each time.
+  expect answer.nodes == entries
+  expect answer.paths.map(path => path.nodes.size) == List.filled_by(29, n => n + 2)
+  expect paths_of(answer).starts_with("0-1 0-2-1 0-2-3-1 0-2-4-3-1 0-2-4-5-3-1 ")
+}
