@@ -235,6 +235,26 @@ fn ladder_case(seed: Int, weighting: Weighting) -> Case {
   case_on(edit rng, outline, weighting)
 }
 
+// A row of nodes that each link to the next few, most strongly to the nearest. The strongest way
+// out to a new node is also the strongest way back, and a path can't take it twice.
+fn row_case(seed: Int, weighting: Weighting) -> Case {
+  var rng = random.new(seed), edges = List<Edge>()
+  nodes = List.filled_by(8 + rng.below(5), n => "n{n}")
+  spread = 1 + rng.below(10)
+  for at, from in nodes {
+    for skipped, to in nodes[at + 1..].first_items(2 + Int(rng.below(4) == 0)) {
+      weight = weighting.draw(edit rng, spread) / F64(skipped + 1).powi(3)
+      edges.push(Edge { from, to, weight })
+    }
+  }
+
+  budget = nodes.size - rng.below(3)
+  first = rng.below(nodes.size - 4)
+  var query = copy nodes[first..first + 4]
+  rng.shuffle(edit query)
+  Case { edges, query: query.first_items(2 + rng.below(2)), budget, excluded: [] }
+}
+
 test "answers with long paths agree with the model" {
   set_time_limit(120s)
   weighting = each(Weighting.all)
@@ -261,11 +281,18 @@ test "answers whose paths overlap agree with the model" {
   expect answers.count(answer => answer.paths.size >= 5) >= 5
 }
 
+test "answers whose paths go out and back along a row agree with the model" {
+  set_time_limit(120s)
+  weighting = each(Weighting.all)
+  for seed in 0..150 { _ = checked_answer(row_case(seed, weighting)) }
+}
+
 // `stet test --for 5m` tries new seeds here.
 test "answers agree with the model for any seed" (seed: Int, weighting: Weighting) {
   set_time_limit(120s)
   _ = checked_answer(small_case(seed, weighting))
   _ = checked_answer(long_case(seed, weighting))
+  _ = checked_answer(row_case(seed, weighting))
 }
 
 test "slight differences add up along a path" {
