@@ -7,12 +7,20 @@
 // remembers only the node that it stepped off from, and which of a few watched nodes it had passed
 // by then. If the winner still repeats a node, that node is watched too, and the search runs again.
 // No real path is ever ruled out, so the first winner with no repeat is the best one.
+//
+// Each watched node can double the number of trails, since some go around it. So once there are
+// more than a few, a trail has to keep to the listed approaches until its first new node. There are
+// only polynomially many of those, and one of the best paths is always left.
 
 part proofs/search
 
+import ./approaches { Approaches, Branch }
 import ./guide { Guide, Lookahead, first_stop }
 import ./question { Question }
 import ./weighted { Graph, Node }
+
+// How many watched nodes make it worth listing the approaches. Most searches end with fewer.
+const watch_limit = 4
 
 // A walk from a query node, which may yet reach another.
 type Trail {
@@ -26,6 +34,8 @@ type Trail {
   departure: Node? = none,
   // The watched nodes that it passed before its first new node.
   passed: List<Node> = [],
+  // How far it went along `Search.approaches` before its first new node.
+  branch: Branch? = none,
 }
 
 // No path that begins with this trail has a lower score than `bound`.
@@ -42,6 +52,7 @@ type Search {
   patience: Int,
   lookahead: Lookahead? = none,
   watched: List<Node> = [],
+  approaches: Approaches? = none,
   queue: Heap<Candidate> = Heap(),
   settled: List<Trail> = [],
   // The positions in `settled` of the trails that end at each node.
@@ -70,9 +81,16 @@ fn Search.run(take self) -> List<Node>? {
   claim if result is none { is_exhausted(old @graph, old @question, old @shown) }
 
   loop {
-    walk = try @best_walk()
+    walk = @best_walk() else {
+      // Only a search without the approaches is proved to miss nothing, so it has the last word.
+      // Where earlier paths chose the shown nodes, a walk means that there's a path to be found.
+      if @approaches.take() is none { return none }
+      continue
+    }
+
     repeated = first_repeated(walk) else return in_query_order(@question, walk)
     @watched.push(repeated)
+    if @watched.size == watch_limit { @approaches = Approaches.new(@graph, @question, @shown) }
   }
 }
 
@@ -96,7 +114,7 @@ fn in_query_order(question: Question, path: [Node]) -> List<Node> {
 
 fn Search.best_walk(edit self) -> List<Node>? {
   claim if result is some(path) { can_add(@question, @shown, path) and @graph.has_walk(path) }
-  claim if result is none { is_exhausted(@graph, @question, @shown) }
+  claim if result is none and @approaches is none { is_exhausted(@graph, @question, @shown) }
 
   @start()
   while @queue.pop(is_more_promising) is some(candidate) and @could_win(candidate.bound) {
@@ -132,7 +150,8 @@ fn Search.start(edit self) {
     origin = @question.query[at]
     cost = @graph.start_cost(origin)
     new_nodes = Int(not @shown.has(origin))
-    @extend(Trail { origin, node: origin, previous: none, cost, new_nodes })
+    branch = @approaches?.follow(none, origin)
+    @extend(Trail { origin, node: origin, previous: none, cost, new_nodes, branch })
   }
 }
 
@@ -213,7 +232,9 @@ fn Search.step(self, trail: Trail, position: Int, node: Node, cost: F64) -> Trai
   }
 
   claim every rest: List<Node> {
-    if can_finish(@graph, @question, @shown, trail, rest) and rest[0] == node {
+    if @approaches is none
+        and can_finish(@graph, @question, @shown, trail, rest)
+        and rest[0] == node {
       result is some(next) and is_on_course(@graph, @question, @shown, next, rest)
     }
   }
@@ -229,6 +250,10 @@ fn Search.step(self, trail: Trail, position: Int, node: Node, cost: F64) -> Trai
   if not is_new { next.departure = none }
   if is_new and trail.new_nodes == 0 and trail.node != trail.origin { next.departure = trail.node }
   if new_nodes == 0 and @watched.has(node) { next.passed.push(node) }
+  if new_nodes == 0 and @approaches is some(listed) {
+    next.branch = try listed.follow(try trail.branch, node)
+  }
+
   next
 }
 
@@ -265,7 +290,7 @@ fn Trail.is_as_good_as(self, other: Trail) -> Bool {
   @origin == other.origin
     and @cost <= other.cost
     and @new_nodes <= other.new_nodes
-    and (@new_nodes > 0 or other.new_nodes == 0)
+    and (@new_nodes > 0 or (other.new_nodes == 0 and @branch == other.branch))
     and @passed.all(node => other.passed.has(node))
 }
 

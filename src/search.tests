@@ -76,6 +76,7 @@ fn best_gain(graph: Graph, question: Question, shown: Set<Node>, path: List<Node
 
 test "no path beats the one that's found, whichever nodes are shown" {
   patience = each(0, Int.max_value())
+  keeps_to_approaches = each(false, true)
   for seed in 0..4000 {
     var rng = random.new(seed)
     edges =
@@ -88,7 +89,8 @@ test "no path beats the one that's found, whichever nodes are shown" {
     expected = question.query.map(node => best_gain(graph, question, shown, [node])).max()
     var gain = 0.0
     guide = Guide.new(graph, question)
-    search = Search { graph, question, guide, shown, patience }
+    var search = Search { graph, question, guide, shown, patience }
+    if keeps_to_approaches { search.approaches = Approaches.new(graph, question, shown) }
     if search.run() is some(path) {
       expect Set.of(path).size == path.size
       gain = graph.strength(path) / F64(path.count(node => not shown.has(node)))

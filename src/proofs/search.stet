@@ -46,9 +46,12 @@ spec fn Search.has_settled_for(self, rest: [Node]) -> Bool {
   any trail in @settled { can_finish(@graph, @question, @shown, trail, rest) }
 }
 
-// Once there's a winner, the search won't come back with nothing, so it may drop any trail.
+// Once there's a winner, the search won't come back with nothing, so it may drop any trail. So may
+// one that keeps to the approaches, since nothing is concluded if it finds no walk.
+spec fn Search.may_drop_trails(self) -> Bool { @best is not none or @approaches is not none }
+
 spec fn Search.pursues(self, rest: [Node]) -> Bool {
-  @best is not none or @has_settled_for(rest) or any candidate in @queue.items() {
+  @may_drop_trails() or @has_settled_for(rest) or any candidate in @queue.items() {
     can_finish(@graph, @question, @shown, candidate.trail, rest)
   }
 }
@@ -85,10 +88,10 @@ spec fn Search.misses_nothing(self) -> Bool {
 }
 
 proof fn nothing_is_left(search: Search) {
-  require search.best is not none or (search.queue.items().is_empty() and search.misses_nothing())
-  claim search.best is not none or is_exhausted(search.graph, search.question, search.shown)
+  require search.may_drop_trails() or (search.queue.items().is_empty() and search.misses_nothing())
+  claim search.may_drop_trails() or is_exhausted(search.graph, search.question, search.shown)
 
-  if search.best is none {
+  if not search.may_drop_trails() {
     prove every rest: List<Node> { not search.pursues(rest) } by {
       nothing_is_pursued(search, rest)
     }
@@ -96,7 +99,7 @@ proof fn nothing_is_left(search: Search) {
 }
 
 proof fn nothing_is_pursued(search: Search, rest: [Node]) {
-  require search.best is none,
+  require not search.may_drop_trails(),
     search.queue.items().is_empty(),
     search.misses_nothing(),
     rest.size <= 1 << 48
