@@ -99,3 +99,27 @@ test "no path beats the one that's found, whichever nodes are shown" {
     expect expected is some(most) and (gain - most).abs() <= most * 1e-8
   }
 }
+
+fn gain_of(graph: Graph, shown: Set<Node>, path: [Node]) -> F64 {
+  graph.strength(path) / F64(path.count(node => not shown.has(node)))
+}
+
+// These graphs are too large to try every path. Their equal weights make approaches tie.
+test "keeping to the approaches loses nothing in any round of a question" {
+  set_time_limit(120s)
+  for seed in 0..100 {
+    var rng = random.new(seed)
+    edges = List.filled_by(100, at => (at / 2, (at / 2 + 1 + rng.below(5)) % 50, 1.0))
+    graph = numbered(50, edges)
+    question = Question.new(graph, ["0", "{1 + rng.below(49)}"], 50, [])
+    guide = Guide.new(graph, question)
+    var shown = Set<Node>()
+    while best_path(graph, question, guide, shown) is some(path) {
+      approaches = Approaches.new(graph, question, shown)
+      search = Search { graph, question, guide, shown, patience: 50, approaches }
+      expect search.run() is some(kept)
+        and (gain_of(graph, shown, kept) / gain_of(graph, shown, path) - 1.0).abs() <= 1e-9
+      shown.extend(path)
+    }
+  }
+}
