@@ -4,6 +4,8 @@
 - **Do query nodes count toward the budget?** They do here, since they're shown. So a path needs a budget of at least 2, and a query node that no listed path reaches isn't shown.
 - **With three or more query nodes, should joining them all come before strength?** SPEC.md says to add the path with the most strength per new node, so two closely related query nodes can use up the budget and leave a third out. That is neither "unconnected" nor "too long", so it's reported as a third case, `crowded_out`.
 - **Do edges have a direction?** Not here: a relationship is explained the same way from either end.
+- **Should a pair that only excluded nodes join be called unconnected?** It is here, and the gap prints as "a and b aren't connected", which a reader could take to be about the whole graph. The alternative is a reason of its own.
+- **Do budgets in the hundreds have to be fast?** Each choice is exact here, so such a budget can take seconds or more, as README.md shows. The alternative is to settle for a nearly best path when a search runs long.
 
 ## Rules that must always hold
 1. I'm never shown more nodes than my budget.

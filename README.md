@@ -53,7 +53,9 @@ Build a `Graph` once, and ask it many questions. These times are from bench/main
 | 100,000 | 40 ms | 10 ms |
 | 5,000,000 | 4 s | 1.5 s, or 4 s between two leaves of one hub |
 
-Each question passes over all of the graph that its nodes reach, and again for each query node that begins a gap. A path that's hard to find costs a few more passes. The search is exact, and has no polynomial bound in the budget, so limit the CPU time if strangers supply both the graph and the budget.
+Each question passes over all of the graph that its nodes reach, and again for each query node that begins a gap. A path that's hard to find costs a few more passes.
+
+The search is exact. Its time is polynomial in the budget, but can grow steeply. The slowest shape that's known is a long, narrow one: on the benchmark's row, a budget of 50 takes 15 ms, 100 takes 0.2 s, and 200 takes 4 s. So limit the budget or the CPU time if strangers ask the questions.
 
 ## What's proved
 `Graph.new` refuses a weight exactly when it isn't finite and above 0. A graph that it builds has just the nodes that were named, and links two different nodes exactly when an edge between them was supplied. `explain` refuses a question for the reasons listed above, and for no other.
@@ -78,6 +80,7 @@ The claims are on `explain` in connect.stet, on `Graph.new` in src/weighted.stet
 - A direct edge between query nodes is listed as a path as soon as both are shown.
 - Nodes, paths and gaps are in the right order and direction, and no path, edge or gap is listed twice.
 - An error names the right problem, and `Graph.new` accepts a graph whose totals don't overflow. The limit of 2^30 isn't tested.
+- The search doesn't blow up. Graphs of six shapes have to be answered within a limit on steps (tests/speed.tests).
 
 The first four are compared with a model that lists every path (tests/model.tests). It judges thousands of small graphs, and hundreds of larger ones with paths that reach 40 nodes or answers that reach 25 paths. Their weights are powers of two, fractions, a few parts in 10^9 apart, or hundreds of orders of magnitude apart. One more case has paths of 1,000 nodes.
 

@@ -48,6 +48,13 @@ fn cliques(count: Int, spread: Int) -> List<Edge> {
   edges
 }
 
+// Each node links strongly to the next and weakly to the one after, so a path's way out and its way
+// back compete for the same nodes.
+fn row(node_count: Int) -> List<Edge> {
+  List.filled_by(node_count - 1, node => edge(node, node + 1, 5))
+    + List.filled_by(node_count - 2, node => edge(node, node + 2, 1))
+}
+
 fn time(title: Str, edges: [Edge], query: [Int], budgets: [Int]) {
   building = Clock.monotonic()
   graph = Graph.new(edges)
@@ -70,6 +77,7 @@ fn main() {
   time("even cliques", cliques(30, 1), [0, 150], [60, 200])
   time("uneven cliques", cliques(30, 20), [0, 150], [60, 100, 200])
   time("uneven strip", grid(60, 4, 20), [0, 239], [100, 150, 240])
+  time("row", row(300), [0, 1], [50, 100, 200])
   large = knowledge_base(1_000_000)
   time("knowledge base", large, [999_998, 999_999], [5, 20, 100])
   time("two leaves of one hub", large + [edge(-1, 0, 1), edge(-2, 0, 1)], [-1, -2], [20])
