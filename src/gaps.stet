@@ -42,6 +42,7 @@ pub fn find_gaps(graph: Graph, question: Question, shown: Set<Node>) -> List<Gap
   labels = groups_within(graph, shown, question.query)
   var gaps = List<Gap>()
   for at, from in question.query {
+    // Each earlier query node is joined to every later one, or has a gap with it.
     invariant every i in 0..at {
       every j in i + 1..question.query.size {
         is_covered(graph, shown, gaps, question.query[i], question.query[j])

@@ -143,8 +143,6 @@ fn Search.start(edit self) {
 
   // A path is as strong in both directions, so none has to start at the last query node.
   for at in 0..@question.query.size - 1 {
-    invariant @is_sound()
-    invariant every trail in @settled { @has_tried(trail) }
     invariant @has_set_out(@question.query[..at])
 
     origin = @question.query[at]

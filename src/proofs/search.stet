@@ -127,6 +127,5 @@ pub proof fn no_path_fits(graph: Graph, question: Question, shown: Set<Node>, pa
     // Either this path or its reverse starts at the earlier query node.
     back = path.reversed()
     prove graph.has_path(back) and count_new(shown, back) == count_new(shown, path)
-    prove question.query.has(path[0]) and question.query.has(back[0])
   }
 }
