@@ -1,11 +1,7 @@
 # Notes
 
 ## Open questions
-- **Do query nodes count toward the budget?** They do here, since they're shown. So a path needs a budget of at least 2, and a query node that no listed path reaches isn't shown.
-- **With three or more query nodes, should joining them all come before strength?** SPEC.md says to add the path with the most strength per new node, so two closely related query nodes can use up the budget and leave a third out. That is neither "unconnected" nor "too long", so it's reported as a third case, `crowded_out`.
-- **Do edges have a direction?** Not here: a relationship is explained the same way from either end.
-- **Should a pair that only excluded nodes join be called unconnected?** It is here, and the gap prints as "a and b aren't connected", which a reader could take to be about the whole graph. The alternative is a reason of its own.
-- **Do budgets in the hundreds have to be fast?** Each choice is exact here, so such a budget can take seconds or more, as README.md shows. The alternative is to settle for a nearly best path when a search runs long.
+None.
 
 ## Rules that must always hold
 1. I'm never shown more nodes than my budget.
@@ -13,9 +9,23 @@
 3. A node that I excluded never appears.
 4. I'm told "unconnected" only when no path exists, and "too long" only when paths exist and none fits my budget.
 5. Every listed path follows edges that I supplied, and visits no node twice.
-6. Each path brought the most strength per new node when it was chosen, with steps through hubs discounted.
+6. Each path brought the most strength per new node when it was chosen, with steps through hubs discounted. When I ask to join first, a path is ranked only against those that its step allows.
+7. When I ask to join first, if any answer within my budget could join all my connected query nodes, mine does.
+8. When I'm told what budget that takes, asking again with it gets a whole answer, and asking with one less doesn't.
+
+Rules 1 to 5 hold whether or not I ask to join first.
 
 ## Other rules
+- Query nodes count toward the budget. So a path needs a budget of at least 2, and a query node that no listed path reaches isn't shown.
+- Edges have no direction.
+- A pair that only excluded nodes join is unconnected.
+- Choices are exact, even where a budget in the hundreds is slow.
+- Joining first is off by default. With it, an answer is *whole* if its subgraph joins every connected pair of query nodes, and separate groups share the one budget.
+- Joining first adds the best path between query nodes that the subgraph doesn't yet join, until none fits. What's left of the budget is then spent on any paths, whether or not the answer is whole.
+- If those joining paths aren't whole but a whole answer fits, they're discarded and not listed. Joining starts over through a smallest set of nodes that's whole.
+- Of equally small sets, the one with the strongest trees is taken: the product of their edges' weights, divided by the total weight of each node that isn't a query node.
+- The smallest budget for a whole answer is given only when joining first, and only if the answer isn't whole.
+- Joining first refuses more than eight different query nodes. Every other error comes before that one.
 - Names are compared exactly, so case and spacing matter.
 - Edges between the same two nodes add up, whichever way they point, and come back as one edge.
 - An edge from a node to itself has no effect on strength. It makes the node known, so a node with no other edges is then `unconnected` and not an error.
@@ -24,5 +34,5 @@
 - Paths and gaps run from the earlier query node to the later.
 - Direct edges that become free to list at the same time are listed strongest first.
 - A hub is discounted and not banned, so it's shown if there's room to spare or nothing better fits.
-- Ties go either way, but the same input gets the same answer. Strengths are compared to about one part in 10^9. Past 1,000 nodes on a path, the rounding grows with its length.
+- Ties go either way, but the same input gets the same answer. Strengths are compared to about one part in 10^9, for paths of up to a million nodes.
 - A strength too small for an F64 is reported as 0. Such paths are still ranked correctly.
