@@ -19,7 +19,7 @@ pub type Approaches { branches: Set<(Branch?, Node)> }
 pub type Branch = Int
 
 // The last move on a way to `node`. It's a step that enters `node` itself, unless `divert` made it.
-type Arrival { node: Node, cost: F64, from: Node? = none, entered: Node? = none }
+type Arrival { node: Node, cost: i128, from: Node? = none, entered: Node? = none }
 
 type Arrivals = Map<Node, Arrival>
 
@@ -42,7 +42,7 @@ pub fn Approaches.new(graph: Graph, question: Question, shown: Set<Node>) -> App
     approaches.add(cheapest)
 
     beside = cheapest_arrivals(
-      origins.filter(node => node != cheapest[0]).map(node => Arrival { node, cost: 0.0 }),
+      origins.filter(node => node != cheapest[0]).map(node => Arrival { node, cost: 0 }),
       arrival => divert(arrival, steps_after(graph, question, shown, arrival), alone, taken),
     )
 

@@ -4,7 +4,14 @@ part proofs/guide
 
 import ./question { Question }
 import ./search { count_new }
-import ./weighted { Cost, Graph, Node }
+import ./weighted { Graph, Node, StepCost }
+
+// A guide's costs are rounded down to multiples of this, and counted in them. They're still lower
+// bounds, and they fit in half the memory, which is what a guide spends its time waiting for.
+pub const rough_unit = 1 << 32
+
+// A rough cost, or a count of nodes. Dijkstra's algorithm relies on it never being negative.
+type Cost = Int where it >= 0
 
 // The cost of getting to a target.
 type Exit { target: Node, cost: Cost }
@@ -25,13 +32,11 @@ pub type Guide { exits: List<Exits> }
 pub fn Guide.new(graph: Graph, question: Question) -> Guide {
   claim result.knows_every_finish(graph, question)
 
-  targets = question.query[1..].map(target => Exit { target, cost: 0.0 })
+  targets = question.query[1..].map(target => Exit { target, cost: 0 })
   is_open = question.roles.map(role => role is :ordinary)
-  guide = guide_to(graph, targets, is_open, cost => cost)
+  guide = guide_to(graph, targets, is_open, roughly)
   prove every walk: List<Node> {
-    if question.is_finish(graph, walk) {
-      guide.reaches(walk[0], walk[walk.size - 1], F64.infinity())
-    }
+    if question.is_finish(graph, walk) { guide.reaches(walk[0], walk[walk.size - 1], any_cost) }
   } by {
     cost_spreads(graph, guide, is_open, walk)
   }
@@ -40,7 +45,7 @@ pub fn Guide.new(graph: Graph, question: Question) -> Guide {
 }
 
 // The least cost from `node` by way of a target other than `barred`, or none if there's no way.
-pub fn Guide.least(self, node: Node, barred: Node) -> F64? {
+pub fn Guide.least(self, node: Node, barred: Node) -> Int? {
   exits = @exits[node]
   if exits.first?.target == barred { exits.second?.cost } else { exits.first?.cost }
 }
@@ -59,14 +64,13 @@ pub fn Guide.look_ahead(self, graph: Graph, question: Question, shown: Set<Node>
   }
 
   by_cost = @exits_at(Set.of(question.query).union(shown))
-  by_count =
-    by_cost.map(exit => Exit { ..exit, cost: if shown.has(exit.target) { 0.0 } else { 1.0 } })
+  by_count = by_cost.map(exit => Exit { ..exit, cost: if shown.has(exit.target) { 0 } else { 1 } })
   is_open = List.filled_by(
     question.roles.size,
     node => question.roles[node] is :ordinary and not shown.has(node),
   )
-  costs = guide_to(graph, by_cost, is_open, cost => cost)
-  new_nodes = guide_to(graph, by_count, is_open, _ => 1.0)
+  costs = guide_to(graph, by_cost, is_open, roughly)
+  new_nodes = guide_to(graph, by_count, is_open, _ => 1)
   ahead = Lookahead { costs, new_nodes }
   prove every walk: List<Node> {
     if @knows_every_finish(graph, question) and question.is_finish(graph, walk) {
@@ -89,10 +93,12 @@ fn Guide.exits_at(self, nodes: Set<Node>) -> List<Exit> {
   nodes.filter_map(target => @exits[target].first.map(exit => Exit { target, cost: exit.cost }))
 }
 
+fn roughly(cost: StepCost) -> u32 { u32(cost / rough_unit) }
+
 // Runs Dijkstra's algorithm backward from all of the targets at once. `charge` says what to count
 // for a step of a given cost.
-fn guide_to(graph: Graph, targets: [Exit], is_open: [Bool], charge: fn(Cost) -> Cost) -> Guide {
-  spec most = charge(F64.infinity())
+fn guide_to(graph: Graph, targets: [Exit], is_open: [Bool], charge: fn(StepCost) -> u32) -> Guide {
+  spec most = charge(StepCost.max_value())
 
   proved require targets.all_distinct(exit => exit.target)
   claim every exit in targets { result.reaches(exit.target, exit.target, exit.cost) }
@@ -141,7 +147,7 @@ fn Exits.has(self, exit: Exit) -> Bool { @first == exit or @second == exit }
 fn Exits.offer(edit self, exit: Exit) -> Bool {
   claim @covers(exit.target, exit.cost)
   claim every target: Node {
-    every cost: F64 {
+    every cost: Int {
       if (old self).covers(target, cost) { @covers(target, cost) }
     }
   }
@@ -169,14 +175,17 @@ fn Exit.beats(self, other: Exit?) -> Bool {
 
 // The claims above are written in these terms.
 
+// No cost is more than this.
+const any_cost = Int.max_value()
+
 // Whether `least` is at most `cost` at this node, so long as `target` isn't the one that's barred.
-pub spec fn Guide.reaches(self, node: Node, target: Node, cost: F64) -> Bool {
+pub spec fn Guide.reaches(self, node: Node, target: Node, cost: Int) -> Bool {
   covers(@exits, node, target, cost)
 }
 
 pub spec fn Guide.knows_every_finish(self, graph: Graph, question: Question) -> Bool {
   every walk: List<Node> {
-    if question.is_finish(graph, walk) { @reaches(walk[0], walk[walk.size - 1], F64.infinity()) }
+    if question.is_finish(graph, walk) { @reaches(walk[0], walk[walk.size - 1], any_cost) }
   }
 }
 
@@ -194,8 +203,8 @@ pub spec fn Lookahead.knows_every_finish(
 // Whether it sees a way on from a walk's start, and expects no more new nodes than the walk has.
 pub spec fn Lookahead.knows(self, shown: Set<Node>, walk: [Node]) -> Bool {
   1 <= walk.size <= 1 << 48
-    and @costs.reaches(walk[0], first_stop(shown, walk), F64.infinity())
-    and @new_nodes.reaches(walk[0], first_stop(shown, walk), F64(count_new(shown, walk)))
+    and @costs.reaches(walk[0], first_stop(shown, walk), any_cost)
+    and @new_nodes.reaches(walk[0], first_stop(shown, walk), count_new(shown, walk))
 }
 
 // Where the run of new nodes at the start of a walk ends.

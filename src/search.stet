@@ -15,9 +15,9 @@
 part proofs/search
 
 import ./approaches { Approaches, Branch }
-import ./guide { Guide, Lookahead, first_stop }
+import ./guide { Guide, Lookahead, first_stop, rough_unit }
 import ./question { Question }
-import ./weighted { Graph, Node }
+import ./weighted { Graph, Node, StepCost, scaled_log }
 
 // How many watched nodes make it worth listing the approaches. Most searches end with fewer.
 const watch_limit = 4
@@ -28,7 +28,7 @@ type Trail {
   node: Node,
   // The position in `Search.settled` of this trail without its last step.
   previous: Int?,
-  cost: F64,
+  cost: i128,
   new_nodes: Int,
   // During the trail's first run of new nodes, the shown node that it stepped off from.
   departure: Node? = none,
@@ -39,7 +39,7 @@ type Trail {
 }
 
 // No path that begins with this trail has a lower score than `bound`.
-type Candidate { bound: F64, trail: Trail }
+type Candidate { bound: i128, trail: Trail }
 
 type Search {
   graph: read Graph,
@@ -155,19 +155,19 @@ fn Search.start(edit self) {
 
 fn is_more_promising(a: Candidate, b: Candidate) -> Bool { a.bound < b.bound }
 
-fn Search.could_win(self, bound: F64) -> Bool {
+fn Search.could_win(self, bound: i128) -> Bool {
   best = @best else return true
   bound < best.bound
 }
 
 // The negated logarithm of strength per new node, so lower is better. A trail with no new node has
 // one still to come.
-fn score(cost: F64, new_nodes: Int) -> F64 { cost + F64(max(new_nodes, 1)).ln() }
+fn score(cost: i128, new_nodes: Int) -> i128 { cost + scaled_log(F64(max(new_nodes, 1))) }
 
 fn Search.room(self) -> Int { @question.budget - @shown.size }
 
 // The lowest score that a trail could finish with, or none if it can't finish.
-fn Search.bound(self, trail: Trail) -> F64? {
+fn Search.bound(self, trail: Trail) -> i128? {
   claim every walk: List<Node> {
     if is_on_course(@graph, @question, @shown, trail, walk) { result is not none }
   }
@@ -177,11 +177,11 @@ fn Search.bound(self, trail: Trail) -> F64? {
     barred = trail.departure else trail.origin
     cost_to_finish = max(cost_to_finish, try ahead.costs.least(trail.node, barred))
     from_here = try ahead.new_nodes.least(trail.node, barred)
-    new_nodes += (from_here.to_int() else panic("it's a count of nodes")) - 1
+    new_nodes += from_here - 1
     if new_nodes > @room() { return none }
   }
 
-  score(trail.cost + cost_to_finish, new_nodes)
+  score(trail.cost + i128(cost_to_finish) * rough_unit, new_nodes)
 }
 
 // Settles a trail, and tries each step from its end.
@@ -216,7 +216,7 @@ fn Search.extend(edit self, trail: Trail) {
 }
 
 // The trail that goes on to `node`, if that's allowed.
-fn Search.step(self, trail: Trail, position: Int, node: Node, cost: F64) -> Trail? {
+fn Search.step(self, trail: Trail, position: Int, node: Node, cost: StepCost) -> Trail? {
   proved require is_plausible(@shown, trail)
   claim if result is some(next) {
     next.node == node

@@ -4,18 +4,17 @@ part proofs/weighted
 
 import graph { Network }
 
-// Costs are multiples of this, so that their sums are exact and equally strong paths tie, in
-// whatever order their steps come. Otherwise a search would redo its work for each rounding error.
-// Rounding to it adds up along a path, and stays under one part in 10^9 for 1,000 steps. A finer
-// unit would lower the cost up to which sums are exact, which is 2^13.
-const cost_unit = 1.0 / F64(1 << 40)
+// Costs are whole numbers, with this many to a halving of strength. So their sums are exact, and
+// equally strong paths tie in whatever order their steps come. Otherwise a search would redo its
+// work for each rounding error. A step's cost is right to 4 parts in 10^16, which keeps the
+// comparison of two paths of a million steps within one part in 10^9.
+const halving_cost = 1 << 52
 
 // A node's number. Nodes are numbered from 0, in the order that the edges first name them.
 pub type Node = Int
 
-// What a step costs, or several steps together. The searches rely on it never being negative or
-// NaN.
-pub type Cost = F64 where it >= 0.0
+// What a step costs. No two weights are 2^12 halvings apart, so it fits. A path's cost is an i128.
+pub type StepCost = u64
 
 // An edge has no direction. A greater weight means a closer relationship.
 pub data Edge { from: Text, to: Text, weight: F64 = 1.0 }
@@ -43,10 +42,12 @@ pub type Graph {
   weights: Map<(Node, Node), F64>,
   // The sum of the weights of each node's edges.
   totals: List<F64>,
+  // The `scaled_log` of each of those sums, with its rounding errors put back.
+  log_totals: List<Int>,
   network: Network,
   // The cost of the step to each of `network.graph.targets`, and of the step back.
-  outward_costs: List<Cost>,
-  inward_costs: List<Cost>,
+  outward_costs: List<StepCost>,
+  inward_costs: List<StepCost>,
 }
   claim @network.graph.node_count == @names.size
   claim is_undirected(@network)
@@ -82,27 +83,48 @@ pub fn Graph.new(edges: [Edge]) -> Graph fails GraphError {
     if from != to { weights.get_or_insert(ends(from, to), 0.0) += edge.weight }
   }
 
-  var totals = List.filled(names.size, 0.0)
+  var sums = List.filled(names.size, Sum {})
   for (from, to), weight in weights {
-    totals[from] += weight
-    totals[to] += weight
+    sums[from].add(weight)
+    sums[to].add(weight)
   }
 
+  totals = sums.map(sum => sum.rounded)
   if totals.find_where(total => not total.is_finite()) is some(node) {
     fail :total_weight_overflows(names.key_at(node))
   }
 
   network = Network.undirected(names.size, weights.keys()) else fail :too_large
-  var outward_costs = List<Cost>(), inward_costs = List<Cost>()
-  for node, total in totals {
+
+  // A node with no edges has no logarithm, and no path starts at it or passes through it.
+  log_totals = sums.map(sum => if sum.rounded > 0.0 { scaled_log(sum.corrected()) } else { 0 })
+  log_weights = weights.map((_, weight) => scaled_log(weight))
+  var outward_costs = List<StepCost>(), inward_costs = List<StepCost>()
+  for node, log_total in log_totals {
     for at, neighbor in network.successors(node) {
-      weight = weights.value_at(network.out_edges(node)[at])
-      outward_costs.push(cost_of(weight, total))
-      inward_costs.push(cost_of(weight, totals[neighbor]))
+      log_weight = log_weights[network.out_edges(node)[at]]
+      outward_costs.push(StepCost(i128(log_total) - log_weight))
+      inward_costs.push(StepCost(i128(log_totals[neighbor]) - log_weight))
     }
   }
 
-  Graph { names, weights, totals, network, outward_costs, inward_costs }
+  Graph { names, weights, totals, log_totals, network, outward_costs, inward_costs }
+}
+
+// A sum of weights, and what rounding has taken from it. A weight that's too light to change a sum
+// still counts, since a long path can pass a great many of them.
+type Sum { rounded: F64 = 0.0, lost: F64 = 0.0 }
+
+fn Sum.add(edit self, weight: F64) {
+  rounded = @rounded + weight
+  @lost += min(@rounded, weight) - (rounded - max(@rounded, weight))
+  @rounded = rounded
+}
+
+// A sum that rounding kept just short of overflowing is left as it is.
+fn Sum.corrected(self) -> F64 {
+  corrected = @rounded + @lost
+  if corrected.is_finite() { corrected } else { @rounded }
 }
 
 fn number(edit names: Set<Text>, name: Str) -> Node {
@@ -180,20 +202,25 @@ fn share(strength: F64, weight: F64, total: F64) -> F64 {
 
 // Searches add up costs, which are negated logarithms of strengths, because the strength of a long
 // path underflows. A path costs its first node's `start_cost`, plus the cost of each step.
-internal fn Graph.start_cost(self, node: Node) -> F64 { cost_of(@totals[node], 1.0) }
+internal fn Graph.start_cost(self, node: Node) -> i128 { -i128(@log_totals[node]) }
 
 // The cost of the step to each of a node's neighbors.
-internal fn Graph.step_costs(self, node: Node) -> [Cost] {
+internal fn Graph.step_costs(self, node: Node) -> [StepCost] {
   @outward_costs[@network.graph.first_edge(node)..@network.graph.first_edge(node + 1)]
 }
 
 // The cost of the step from each of a node's neighbors.
-internal fn Graph.arrival_costs(self, node: Node) -> [Cost] {
+internal fn Graph.arrival_costs(self, node: Node) -> [StepCost] {
   @inward_costs[@network.graph.first_edge(node)..@network.graph.first_edge(node + 1)]
 }
 
-fn cost_of(part: F64, whole: F64) -> F64 {
-  ((whole.ln() - part.ln()) / cost_unit).round() * cost_unit
+// What it costs to divide a strength by `value`. The exponent is kept apart, since it would crowd
+// out the last digits of the logarithm of a very large or small value.
+pub fn scaled_log(value: F64) -> Int {
+  (fraction, exponent) = value.frexp()
+  rest =
+    (fraction.log2() * F64(halving_cost)).round().to_int() else panic("it's finite and above 0")
+  exponent * halving_cost + rest
 }
 
 // Claims are written in these terms.

@@ -33,3 +33,18 @@ expect Graph.new([]).names.is_empty()
 
 expect "{GraphError.bad_weight(edge("a", "b", -2.0))}"
   == "the edge from a to b needs a finite weight above 0, not -2"
+
+test "weights that are too light to change a total one at a time still add to a step's cost" {
+  leaves = List.filled_by(1000, at => edge("b", "{at}", 1e-16))
+  graph = Graph.new([edge("a", "b"), edge("b", "c")] + leaves)
+  expect (Int(graph.step_costs(1)[0]) - scaled_log(2.0 + 1e-13)).abs() <= 1
+}
+
+test "a step can cost all the way from the heaviest weight to the lightest" {
+  heaviest = F64.max_value()
+  lightest = F64.from_bits(1)
+  almost_too_much = List.filled_by(9, at => edge("b", "{at}", heaviest * 2e-17))
+  graph = Graph.new([edge("a", "b", heaviest), edge("b", "c", lightest)] + almost_too_much)
+  expect graph.step_costs(1)[0] == 0
+  expect (i128(graph.step_costs(1)[1]) - i128(1024 + 1074) * halving_cost).abs() <= 1
+}
