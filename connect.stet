@@ -21,10 +21,18 @@ pub type Reason = gaps.Reason
 // Repeatedly adds the path between query nodes that brings the most strength per new node, until
 // no more fit. `budget` is the most nodes to show, counting query nodes. No path goes through an
 // `excluded` node.
-pub fn explain(graph: Graph, query: [Text], budget: Int, excluded: [Text] = []) -> Explanation
-    fails QuestionError {
+//
+// With `join_first`, paths between query nodes that aren't joined yet come before any others. That
+// takes at most eight different query nodes.
+pub fn explain(
+  graph: Graph,
+  query: [Text],
+  budget: Int,
+  excluded: [Text] = [],
+  join_first: Bool = false,
+) -> Explanation fails QuestionError {
   // Every valid question is answered, and no other is.
-  claim succeeds == question.is_valid(graph, query, budget, excluded)
+  claim succeeds == question.is_valid(graph, query, budget, excluded, join_first)
 
   claim if succeeds {
     result.nodes.size <= budget and result.nodes.all_distinct(node => node)
@@ -115,5 +123,5 @@ pub fn explain(graph: Graph, query: [Text], budget: Int, excluded: [Text] = []) 
     every gap in result.gaps { gap.has_true_reason(graph, budget, excluded) }
   }
 
-  explanation.answer(graph, Question.new(graph, query, budget, excluded))
+  explanation.answer(graph, Question.new(graph, query, budget, excluded, join_first))
 }

@@ -172,5 +172,54 @@ test "paths of 20,000 nodes are told apart by a few parts in 10^9, at any scale 
   // The first chain gains half of its head start, and loses half of what it leaks.
   (head_start, winner) = each((5e-9, "second.0"), (23e-9, "first.0"))
   graph = rival_chains(20_000, scale, head_start, 2e-8)
-  expect explain(graph, ["a", "b"], 20_002).nodes[1] == winner
+  expect explain(graph, ["a", "b"], 20_002, join_first: each(false, true)).nodes[1] == winner
 }
+
+fn graph_one() -> Graph { graph_of("A-x-B=4 A-y-B=3 B-z-C") }
+
+fn strengths_of(answer: Explanation) -> Text {
+  answer.paths.map(path => "{path.nodes.join("-")} ({path.strength.round_to(12)})").join(" ")
+}
+
+test "joining first leaves no query node out for the sake of a second path" {
+  joined = explain(graph_one(), ["A", "B", "C"], 5, join_first: true)
+  expect strengths_of(joined) == "A-x-B (2) B-z-C (0.5)"
+  expect joined.gaps.is_empty()
+
+  usual = explain(graph_one(), ["A", "B", "C"], 5)
+  expect strengths_of(usual) == "A-x-B (2) A-y-B (1.5)"
+  expect usual.gaps == [
+    Gap { from: "A", to: "C", reason: :crowded_out },
+    Gap { from: "B", to: "C", reason: :crowded_out },
+  ]
+}
+
+test "what's left after joining is spent on any paths" {
+  answer = explain(graph_one(), ["A", "B", "C"], 6, join_first: true)
+  expect strengths_of(answer) == "A-x-B (2) B-z-C (0.5) A-y-B (1.5)"
+
+  pair = explain(graph_one(), ["A", "B"], 4, join_first: each(false, true))
+  expect strengths_of(pair) == "A-x-B (2) A-y-B (1.5)"
+}
+
+test "an edge between shown nodes joins them, though no listed path takes it" {
+  graph = graph_of("a-x-b=9 c-y-d=8 x-y=0.1 b-z-c=2 a-w-b=5")
+  answer = explain(graph, ["a", "b", "c", "d"], 7, join_first: true)
+  expect paths_of(answer) == "a-x-b c-y-d a-w-b" and answer.gaps.is_empty()
+}
+
+test "at most eight different query nodes are joined first, and other errors come before that" {
+  nine = List.filled_by(9, at => "n{at + 1}")
+  graph = graph_of(nine.join("-"))
+  expect explain(graph, nine, 9, join_first: true) fails :too_many_query_nodes
+  expect explain(graph, nine, 9).nodes.size == 9
+  expect explain(graph, nine + ["n0"], 9, join_first: true) fails :unknown_query_node("n0")
+  expect explain(graph, nine, 9, ["n9"], join_first: true) fails :excluded_query_node("n9")
+  expect explain(graph, nine, -1, join_first: true) fails :negative_budget
+
+  eight = explain(graph, nine[..8] + ["n1"], 8, join_first: true)
+  expect eight.nodes.size == 8 and eight.gaps.is_empty()
+}
+
+expect "{QuestionError.too_many_query_nodes}"
+  == "at most 8 different query nodes can be joined first"

@@ -6,9 +6,12 @@ import graph { UnionFind }
 import ./walks { Walk, are_joined }
 import ./weighted { Graph, Node }
 
+// The label of each of some nodes. Those with the same label are a group.
+pub type Groups = Map<Node, Node>
+
 // Labels each of `nodes` with a node, which is the same for those that the subgraph on `members`
 // joins.
-pub fn groups_within(graph: Graph, members: Set<Node>, nodes: [Node]) -> Map<Node, Node> {
+pub fn groups_within(graph: Graph, members: Set<Node>, nodes: [Node]) -> Groups {
   claim every node in nodes { result.has(node) }
   claim every a in nodes {
     every b in nodes {

@@ -2,6 +2,7 @@
 
 part proofs/guide
 
+import ./groups { Groups }
 import ./question { Question }
 import ./search { count_new }
 import ./weighted { Graph, Node, StepCost }
@@ -34,7 +35,7 @@ pub fn Guide.new(graph: Graph, question: Question) -> Guide {
 
   targets = question.query[1..].map(target => Exit { target, cost: 0 })
   is_open = question.roles.map(role => role is :ordinary)
-  guide = guide_to(graph, targets, is_open, roughly)
+  guide = guide_to(graph, starts_at(targets), is_open, roughly)
   prove every walk: List<Node> {
     if question.is_finish(graph, walk) { guide.reaches(walk[0], walk[walk.size - 1], any_cost) }
   } by {
@@ -69,8 +70,8 @@ pub fn Guide.look_ahead(self, graph: Graph, question: Question, shown: Set<Node>
     question.roles.size,
     node => question.roles[node] is :ordinary and not shown.has(node),
   )
-  costs = guide_to(graph, by_cost, is_open, roughly)
-  new_nodes = guide_to(graph, by_count, is_open, _ => 1)
+  costs = guide_to(graph, starts_at(by_cost), is_open, roughly)
+  new_nodes = guide_to(graph, starts_at(by_count), is_open, (_, _) => 1)
   ahead = Lookahead { costs, new_nodes }
   prove every walk: List<Node> {
     if @knows_every_finish(graph, question) and question.is_finish(graph, walk) {
@@ -93,32 +94,63 @@ fn Guide.exits_at(self, nodes: Set<Node>) -> List<Exit> {
   nodes.filter_map(target => @exits[target].first.map(exit => Exit { target, cost: exit.cost }))
 }
 
-fn roughly(cost: StepCost) -> u32 { u32(cost / rough_unit) }
+// Bounds on what it takes to get from each node to a group of query nodes. The targets are the
+// groups' labels.
+pub data GroupGuide {
+  costs: Guide,
+  // How many new nodes it takes, not counting the one that's asked about.
+  new_nodes: Guide,
+}
 
-// Runs Dijkstra's algorithm backward from all of the targets at once. `charge` says what to count
-// for a step of a given cost.
-fn guide_to(graph: Graph, targets: [Exit], is_open: [Bool], charge: fn(StepCost) -> u32) -> Guide {
-  spec most = charge(StepCost.max_value())
+pub fn GroupGuide.new(
+  graph: Graph,
+  question: Question,
+  shown: Set<Node>,
+  groups: Groups,
+) -> GroupGuide {
+  starts = question.query.map(node => Visit { node, exit: Exit { target: groups[node], cost: 0 } })
+  is_open = question.roles.map(role => role is :ordinary)
+  GroupGuide {
+    costs: guide_to(graph, starts, is_open, roughly),
+    new_nodes: guide_to(graph, starts, is_open, (onto, _) => u32(not shown.has(onto))),
+  }
+}
 
-  proved require targets.all_distinct(exit => exit.target)
-  claim every exit in targets { result.reaches(exit.target, exit.target, exit.cost) }
+fn starts_at(targets: [Exit]) -> List<Visit> {
+  targets.map(exit => Visit { node: exit.target, exit })
+}
+
+fn roughly(_onto: Node, cost: StepCost) -> u32 { u32(cost / rough_unit) }
+
+// Runs Dijkstra's algorithm backward from all of the starts at once. `charge` says what to count
+// for a step onto a given node, at a given cost.
+fn guide_to(
+  graph: Graph,
+  starts: [Visit],
+  is_open: [Bool],
+  charge: fn(Node, StepCost) -> u32,
+) -> Guide {
+  spec most = charge(0, StepCost.max_value())
+
+  proved require starts.all_distinct(start => start.node)
+  claim every start in starts { has_started(result.exits, start) }
   claim has_spread(graph, result.exits, is_open, most, [])
 
   var exits = List.filled(graph.names.size, Exits {}), queue = Heap<Visit>()
-  for at, exit in targets {
-    invariant every done in targets[..at] { covers(exits, done.target, done.target, done.cost) }
+  for at, start in starts {
+    invariant every done in starts[..at] { has_started(exits, done) }
     invariant every node, held in exits {
       held.second is none
         and (held.first is none
           or queue.items().any(visit => visit.node == node and held.first == visit.exit))
     }
 
-    exits[exit.target] = Exits { first: exit }
-    queue.push(Visit { node: exit.target, exit }, is_cheaper)
+    exits[start.node] = Exits { first: start.exit }
+    queue.push(start, is_cheaper)
   }
 
   while queue.pop(is_cheaper) is some(visit) {
-    invariant every exit in targets { covers(exits, exit.target, exit.target, exit.cost) }
+    invariant every start in starts { has_started(exits, start) }
     invariant has_spread(graph, exits, is_open, most, queue.items())
 
     if not exits[visit.node].has(visit.exit) { continue }
@@ -126,11 +158,11 @@ fn guide_to(graph: Graph, targets: [Exit], is_open: [Bool], charge: fn(StepCost)
     costs = graph.arrival_costs(visit.node)
     neighbors = graph.neighbors(visit.node)
     for at, node in neighbors {
-      invariant every exit in targets { covers(exits, exit.target, exit.target, exit.cost) }
+      invariant every start in starts { has_started(exits, start) }
       invariant has_spread(graph, exits, is_open, most, queue.items() + [visit])
       invariant every seen in neighbors[..at] { is_offered(exits, is_open, most, visit.exit, seen) }
 
-      exit = Exit { ..visit.exit, cost: visit.exit.cost + charge(costs[at]) }
+      exit = Exit { ..visit.exit, cost: visit.exit.cost + charge(visit.node, costs[at]) }
       prove exit.cost <= visit.exit.cost + most
       if is_open[node] and exits[node].offer(exit) { queue.push(Visit { node, exit }, is_cheaper) }
     }

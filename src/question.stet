@@ -2,11 +2,16 @@
 
 import ./weighted { Graph, Node }
 
+// The most query nodes that can be joined first. Each one can triple the work of finding the fewest
+// nodes that join them.
+const join_limit = 8
+
 pub type QuestionError =
   | too_few_query_nodes
   | unknown_query_node(Text)
   | excluded_query_node(Text)
   | negative_budget
+  | too_many_query_nodes
 
 QuestionError is Shown {
   fn text(self) -> Text {
@@ -15,6 +20,7 @@ QuestionError is Shown {
       :unknown_query_node(name) => "the query node {name} isn't in the graph"
       :excluded_query_node(name) => "the query node {name} is also excluded"
       :negative_budget => "the budget can't be negative"
+      :too_many_query_nodes => "at most {join_limit} different query nodes can be joined first"
     }
   }
 }
@@ -27,6 +33,7 @@ pub type Question {
   // One for each node of the graph.
   pub readonly roles: List<Role>,
   pub readonly budget: Int,
+  pub readonly join_first: Bool,
   // The names that the caller gave, for claims to refer to.
   pub readonly asked: ProofOnly<List<Text>>,
   pub readonly excluded: ProofOnly<List<Text>>,
@@ -36,11 +43,17 @@ pub type Question {
   claim every node in @query { @roles.get(node) == :query }
   claim every node, role in @roles { role is not :query or @query.has(node) }
 
-pub fn Question.new(graph: Graph, query: [Text], budget: Int, excluded: [Text]) -> Question
-    fails QuestionError {
-  claim succeeds == is_valid(graph, query, budget, excluded)
+pub fn Question.new(
+  graph: Graph,
+  query: [Text],
+  budget: Int,
+  excluded: [Text],
+  join_first: Bool = false,
+) -> Question fails QuestionError {
+  claim succeeds == is_valid(graph, query, budget, excluded, join_first)
   claim if succeeds {
     result.budget == budget
+      and result.join_first == join_first
       and result.asked == query
       and result.excluded == excluded
       and roles_match(result.roles, graph, query, excluded)
@@ -82,13 +95,28 @@ pub fn Question.new(graph: Graph, query: [Text], budget: Int, excluded: [Text]) 
   }
 
   if nodes.size < 2 { fail :too_few_query_nodes }
-  Question { query: nodes, roles, budget, asked: proof_only(query), excluded: proof_only(excluded) }
+  if join_first and nodes.size > join_limit { fail :too_many_query_nodes }
+  Question {
+    query: nodes,
+    roles,
+    budget,
+    join_first,
+    asked: proof_only(query),
+    excluded: proof_only(excluded),
+  }
 }
 
-pub spec fn is_valid(graph: Graph, query: [Text], budget: Int, excluded: [Text]) -> Bool {
+pub spec fn is_valid(
+  graph: Graph,
+  query: [Text],
+  budget: Int,
+  excluded: [Text],
+  join_first: Bool,
+) -> Bool {
   budget >= 0
     and (every name in query { graph.knows(name) and not excluded.has(name) })
     and query.any(name => name != query[0])
+    and (not join_first or Set.of(query).size <= 8)
 }
 
 // Whether the roles say exactly what the caller asked about and excluded.

@@ -107,7 +107,7 @@ fn first_repeated(walk: [Node]) -> Node? {
   walk.first_where(node => visits[node] > 1)
 }
 
-fn in_query_order(question: Question, path: [Node]) -> List<Node> {
+pub fn in_query_order(question: Question, path: [Node]) -> List<Node> {
   earlier = question.query.first_where(node => path.has(node))
   if earlier == path.first() { path } else { path.reversed() }
 }
@@ -162,7 +162,7 @@ fn Search.could_win(self, bound: i128) -> Bool {
 
 // The negated logarithm of strength per new node, so lower is better. A trail with no new node has
 // one still to come.
-fn score(cost: i128, new_nodes: Int) -> i128 { cost + scaled_log(F64(max(new_nodes, 1))) }
+pub fn score(cost: i128, new_nodes: Int) -> i128 { cost + scaled_log(F64(max(new_nodes, 1))) }
 
 fn Search.room(self) -> Int { @question.budget - @shown.size }
 

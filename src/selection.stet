@@ -1,6 +1,7 @@
 // Chooses paths one after another, until no more fit the budget.
 
 import ./guide { Guide }
+import ./joins { best_join }
 import ./question { Question }
 import ./search
 import ./weighted { Graph, Node }
@@ -21,23 +22,46 @@ pub fn select(graph: Graph, question: Question) -> Selection {
   claim result.obeys(graph, question)
   claim search.is_exhausted(graph, question, result.shown)
 
+  var selection = if question.join_first { join(graph, question) } else { Selection {} }
   guide = Guide.new(graph, question)
-  var selection = Selection {}
   while search.best_path(graph, question, guide, selection.shown) is some(path) {
     invariant selection.obeys(graph, question)
 
-    new_nodes = path.filter(node => not selection.shown.has(node))
-    selection.add(path)
-    links = direct_links(graph, question, selection.shown)
-    for link in links {
-      invariant every other in links { search.count_new(selection.shown, other) == 0 }
-
-      // A link with no new end was listed in an earlier round.
-      if link != path and link.any(node => new_nodes.has(node)) { selection.add(link) }
-    }
+    selection.choose(graph, question, path)
   }
 
   selection
+}
+
+// Chooses paths between query nodes that aren't joined yet, until no more fit.
+fn join(graph: Graph, question: Question) -> Selection {
+  claim result.obeys(graph, question)
+
+  var selection = Selection {}
+  while best_join(graph, question, selection.shown) is some(path) {
+    invariant selection.obeys(graph, question)
+
+    selection.choose(graph, question, path)
+  }
+
+  selection
+}
+
+// Adds a path, and then the direct links that it makes free.
+fn Selection.choose(edit self, graph: Graph, question: Question, path: [Node]) {
+  proved require @obeys(graph, question)
+  proved require search.can_add(question, @shown, path), graph.has_path(path)
+  claim @obeys(graph, question)
+
+  new_nodes = path.filter(node => not @shown.has(node))
+  @add(path)
+  links = direct_links(graph, question, @shown)
+  for link in links {
+    invariant every other in links { search.count_new(@shown, other) == 0 }
+
+    // A link with no new end was listed in an earlier round.
+    if link != path and link.any(node => new_nodes.has(node)) { @add(link) }
+  }
 }
 
 fn Selection.add(edit self, path: [Node]) {

@@ -26,10 +26,13 @@ fn rival_chains(scale: F64, head_start: F64) -> Graph {
 fn main() -> u8 {
   // The first chain gains half of its head start, and loses half of what it leaks.
   for (scale, head_start, winner) in [(1.0, 17e-9, "second.0"), (0.7e300, 23e-9, "first.0")] {
-    answer = connect.explain(rival_chains(scale, head_start), ["a", "b"], inner + 2)
-    if answer.nodes.size != inner + 2 or answer.nodes[1] != winner {
-      Log.line("the path by way of {winner} should have won")
-      return 1
+    graph = rival_chains(scale, head_start)
+    for join_first in [false, true] {
+      answer = connect.explain(graph, ["a", "b"], inner + 2, join_first: join_first)
+      if answer.nodes.size != inner + 2 or answer.nodes[1] != winner {
+        Log.line("the path by way of {winner} should have won, with join_first: {join_first}")
+        return 1
+      }
     }
   }
 

@@ -4,7 +4,13 @@
 import connect { Edge, Explanation, Gap, Graph, Reason, explain }
 import random { Rng }
 
-data Case { edges: List<Edge>, query: List<Text>, budget: Int, excluded: List<Text> }
+data Case {
+  edges: List<Edge>,
+  query: List<Text>,
+  budget: Int,
+  excluded: List<Text>,
+  join_first: Bool = false,
+}
 
 // The weight from each node to each of its neighbors.
 type Weights = Map<Text, Map<Text, F64>>
@@ -67,9 +73,10 @@ fn check_paths(case: Case, routes: [Route], answer: Explanation) {
       route.nodes.size == 2 and new_nodes(route, shown) == 0 and not listed.has(route.nodes)
     })
 
-    fitting = routes.filter(route => 0 < new_nodes(route, shown) <= case.budget - shown.size)
-    choices = if free.is_empty() { fitting } else { free }
-    most = choices.map(route => log_gain(route, shown)).max() else break
+    joins = if case.join_first { joining(case, routes, shown) } else { [] }
+    choices = [free, joins, fitting(case, routes, shown)].first_where(step => not step.is_empty())
+      else break
+    most = choices.map(route => log_gain(route, shown)).max() else panic("there are choices")
 
     expect listed.size < answer.paths.size
     chosen = answer.paths[listed.size]
@@ -87,6 +94,22 @@ fn check_paths(case: Case, routes: [Route], answer: Explanation) {
   expect answer.paths.size == listed.size
   expect answer.nodes == shown.keys()
 }
+
+fn fitting(case: Case, routes: [Route], shown: Set<Text>) -> List<Route> {
+  routes.filter(route => 0 < new_nodes(route, shown) <= case.budget - shown.size)
+}
+
+// The paths that fit, and whose ends the subgraph doesn't yet join.
+fn joining(case: Case, routes: [Route], shown: Set<Text>) -> List<Route> {
+  joined = Set.of(inside(routes, shown).map(route => route.ends()))
+  fitting(case, routes, shown).filter(route => not joined.has(route.ends()))
+}
+
+fn inside(routes: [Route], nodes: Set<Text>) -> List<Route> {
+  routes.filter(route => new_nodes(route, nodes) == 0)
+}
+
+fn Route.ends(self) -> (Text, Text) { (@nodes[0], @nodes[@nodes.size - 1]) }
 
 fn new_nodes(route: Route, shown: Set<Text>) -> Int {
   route.nodes.count(node => not shown.has(node))
@@ -134,7 +157,7 @@ fn shortest(routes: [Route], from: Str, to: Str) -> Int? {
 }
 
 fn checked_answer(case: Case) -> Explanation {
-  answer = explain(Graph.new(case.edges), case.query, case.budget, case.excluded)
+  answer = explain(Graph.new(case.edges), case.query, case.budget, case.excluded, case.join_first)
   routes = all_paths(case)
   check_paths(case, routes, answer)
   check_edges(case, answer)
@@ -307,4 +330,46 @@ test "slight differences add up along a path" {
   edges = leaky + leaves + chain("a", "b", "sound", inner)
   answer = checked_answer(Case { edges, query: ["a", "b"], budget: inner + 2, excluded: [] })
   expect answer.nodes[1] == "sound.0"
+}
+
+// Up to 8 query nodes on a sparse graph, which is often in several pieces.
+fn crowded_case(seed: Int, weighting: Weighting) -> Case {
+  var rng = random.new(seed)
+  var nodes = List.filled_by(9 + rng.below(6), n => "n{n}")
+  spread = 1 + rng.below(10)
+  edges = nodes.map(node => Edge { from: node, to: node })
+    + List.filled_by(nodes.size + rng.below(8), _ => {
+      Edge {
+        from: nodes[rng.below(nodes.size)],
+        to: nodes[rng.below(nodes.size)],
+        weight: weighting.draw(edit rng, spread),
+      }
+    })
+
+  others = nodes.split_off(3 + rng.below(6))
+  budget = nodes.size + rng.below(6) - 1
+  Case { edges, query: nodes, budget, excluded: others.first_items(rng.below(2)) }
+}
+
+// The kinds of case that joining first is tried on.
+type Family = small | crowded | long | ladder | row
+
+fn Family.case(self, seed: Int, weighting: Weighting) -> Case {
+  case = match self {
+    :small => small_case(seed, weighting)
+    :crowded => crowded_case(seed, weighting)
+    :long => long_case(seed, weighting)
+    :ladder => ladder_case(seed, weighting)
+    :row => row_case(seed, weighting)
+  }
+
+  Case { ..case, join_first: true }
+}
+
+test "answers that join first agree with the model" {
+  set_time_limit(120s)
+  weighting = each(Weighting.all)
+  (family, count) =
+    each((Family.small, 500), (:crowded, 300), (:long, 50), (:ladder, 10), (:row, 20))
+  for seed in 0..count { _ = checked_answer(family.case(seed, weighting)) }
 }

@@ -13,6 +13,10 @@ spec fn covers(exits: [Exits], node: Node, target: Node, cost: Int) -> Bool {
   exits.get(node) is some(held) and held.covers(target, cost)
 }
 
+spec fn has_started(exits: [Exits], start: Visit) -> Bool {
+  covers(exits, start.node, start.exit.target, start.exit.cost)
+}
+
 // `most` is the most that a step can be charged.
 spec fn is_offered(exits: [Exits], is_open: [Bool], most: Int, exit: Exit, node: Node) -> Bool {
   is_open.get(node) != true or covers(exits, node, exit.target, exit.cost + most)

@@ -1,0 +1,110 @@
+// Finds the path that brings the most strength per new node, of those between query nodes that the
+// subgraph doesn't yet join.
+//
+// Any walk between such nodes has a new node, even with its loops cut out, so this needs none of
+// the care that search.stet takes. Trails come to each node cheapest first, and a later one from
+// the same group is only worth following if it has fewer new nodes.
+
+import ./groups { Groups, groups_within }
+import ./guide { GroupGuide, rough_unit }
+import ./question { Question }
+import ./search { can_add, in_query_order, score }
+import ./weighted { Graph, Node }
+
+// A walk from a query node, which may yet reach one in another group.
+type Trail {
+  group: Node,
+  node: Node,
+  // The position in `Search.settled` of this trail without its last step.
+  previous: Int?,
+  cost: i128,
+  new_nodes: Int,
+}
+
+// No path that begins with this trail has a lower cost or score than these.
+type Candidate { cost: i128, score: i128, trail: Trail }
+
+type Search {
+  graph: read Graph,
+  question: read Question,
+  shown: read Set<Node>,
+  groups: Groups,
+  guide: GroupGuide,
+  queue: Heap<Candidate> = Heap(),
+  settled: List<Trail> = [],
+  // The fewest new nodes of the settled trails from each group to each node.
+  fewest: Map<(Node, Node), Int> = Map(),
+  // The best trail so far that has reached another group.
+  best: Candidate? = none,
+}
+
+// Returns the best such path that keeps within the budget. It runs from the earlier of its query
+// nodes to the later.
+pub fn best_join(graph: Graph, question: Question, shown: Set<Node>) -> List<Node>? {
+  claim if result is some(path) { can_add(question, shown, path) and graph.has_path(path) }
+
+  groups = groups_within(graph, shown, question.query)
+  guide = GroupGuide.new(graph, question, shown, groups)
+  var search = Search { graph, question, shown, groups, guide }
+  for node in question.query {
+    cost = graph.start_cost(node)
+    new_nodes = Int(not shown.has(node))
+    search.extend(Trail { group: search.groups[node], node, previous: none, cost, new_nodes })
+  }
+
+  while search.queue.pop(is_cheaper) is some(candidate) {
+    if search.is_worth_following(candidate) { search.extend(candidate.trail) }
+  }
+
+  in_query_order(question, search.nodes_of((try search.best).trail))
+}
+
+fn is_cheaper(a: Candidate, b: Candidate) -> Bool { (a.cost, a.score) < (b.cost, b.score) }
+
+fn Search.is_worth_following(self, candidate: Candidate) -> Bool {
+  if @best is some(best) and candidate.score >= best.score { return false }
+  fewest = @fewest.get((candidate.trail.group, candidate.trail.node)) else return true
+  candidate.trail.new_nodes < fewest
+}
+
+// Settles a trail, and tries each step from its end.
+fn Search.extend(edit self, trail: Trail) {
+  position = @settled.size
+  @settled.push(trail)
+  @fewest[(trail.group, trail.node)] = trail.new_nodes
+
+  costs = @graph.step_costs(trail.node)
+  for at, node in @graph.neighbors(trail.node) {
+    cost = trail.cost + costs[at]
+    new_nodes = trail.new_nodes + Int(not @shown.has(Int(node)))
+    next = @assess(Trail { ..trail, node, previous: position, cost, new_nodes }) else continue
+    if not @is_worth_following(next) { continue }
+
+    // A trail stops at a query node. A path through one is never as good as one of its two parts,
+    // and one of those also has ends that aren't joined.
+    match @question.roles[node] {
+      :ordinary => @queue.push(next, is_cheaper)
+      :query => if @groups[node] != trail.group { @best = next }
+      :excluded => {}
+    }
+  }
+}
+
+// The best that a trail could come to, or none if it can't reach another group within the budget.
+fn Search.assess(self, trail: Trail) -> Candidate? {
+  new_nodes = trail.new_nodes + (try @guide.new_nodes.least(trail.node, trail.group))
+  if new_nodes > @question.budget - @shown.size { return none }
+
+  cost = trail.cost + i128(try @guide.costs.least(trail.node, trail.group)) * rough_unit
+  Candidate { cost, score: score(cost, new_nodes), trail }
+}
+
+fn Search.nodes_of(self, trail: Trail) -> List<Node> {
+  var nodes: List<Node> = [trail.node], previous = trail.previous
+  while previous is some(position) {
+    nodes.push(@settled[position].node)
+    previous = @settled[position].previous
+  }
+
+  nodes.reversed()
+}
