@@ -184,10 +184,11 @@ fn strengths_of(answer: Explanation) -> Text {
 test "joining first leaves no query node out for the sake of a second path" {
   joined = explain(graph_one(), ["A", "B", "C"], 5, join_first: true)
   expect strengths_of(joined) == "A-x-B (2) B-z-C (0.5)"
-  expect joined.gaps.is_empty()
+  expect joined.gaps.is_empty() and joined.budget_needed is none
 
   usual = explain(graph_one(), ["A", "B", "C"], 5)
   expect strengths_of(usual) == "A-x-B (2) A-y-B (1.5)"
+  expect usual.budget_needed is none
   expect usual.gaps == [
     Gap { from: "A", to: "C", reason: :crowded_out },
     Gap { from: "B", to: "C", reason: :crowded_out },
@@ -223,3 +224,40 @@ test "at most eight different query nodes are joined first, and other errors com
 
 expect "{QuestionError.too_many_query_nodes}"
   == "at most 8 different query nodes can be joined first"
+
+test "an answer that can't be whole gives the budget that it would take" {
+  answer = explain(graph_one(), ["A", "B", "C"], 4, join_first: true)
+  expect strengths_of(answer) == "A-x-B (2) A-y-B (1.5)"
+  expect answer.budget_needed == 5
+  expect answer.gaps == [
+    Gap { from: "A", to: "C", reason: :too_long(5) },
+    Gap { from: "B", to: "C", reason: :crowded_out },
+  ]
+
+  empty = explain(graph_one(), ["A", "B", "C"], 0, join_first: true)
+  expect empty.paths.is_empty() and empty.budget_needed == 5
+  expect empty.gaps.map(gap => gap.reason) == [:too_long(3), :too_long(5), :too_long(3)]
+}
+
+fn graph_two() -> Graph {
+  graph_of("A-x-B=4 S-A S-B=2 S-C=5 H-A=2 H-B=3 H-C=5 H-L=90 D-E U-V")
+}
+
+test "an answer is whole without the query nodes that nothing connects" {
+  answer = explain(graph_two(), ["A", "B", "C"], 4, ["S", "H"], join_first: true)
+  expect strengths_of(answer) == "A-x-B (2)" and answer.budget_needed is none
+  expect answer.gaps == [
+    Gap { from: "A", to: "C", reason: :unconnected },
+    Gap { from: "B", to: "C", reason: :unconnected },
+  ]
+
+  expect explain(graph_two(), ["A", "D", "U"], 0, join_first: true).budget_needed is none
+}
+
+test "the budget that it would take covers every group" {
+  answer = explain(graph_two(), ["A", "B", "C", "D", "E", "U"], 5, join_first: true)
+  expect strengths_of(answer) == "A-x-B (2) B-S-C (1.25)" and answer.budget_needed == 6
+  expect answer.gaps.count(gap => gap.reason is :unconnected) == 11
+  expect answer.gaps.filter(gap => gap.reason is not :unconnected)
+    == [Gap { from: "D", to: "E", reason: :crowded_out }]
+}

@@ -18,6 +18,9 @@ pub data Explanation {
   paths: List<Connection>,
   // Each pair of query nodes that the subgraph doesn't join, and why.
   gaps: List<Gap>,
+  // The smallest budget that would join every connected pair of query nodes. It's only given if
+  // they were to be joined first, and the budget was less.
+  budget_needed: Int? = none,
 }
 
 // A path from one query node to a later one.
@@ -36,6 +39,7 @@ pub fn answer(graph: Graph, question: Question) -> Explanation {
     edges: edges_among(graph, chosen.shown),
     paths: chosen.paths.map(path => connection(graph, path)),
     gaps: find_gaps(graph, question, chosen.shown),
+    budget_needed: chosen.budget_needed,
   }
 }
 

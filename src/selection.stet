@@ -5,11 +5,13 @@ import ./joins { best_join }
 import ./question { Question }
 import ./search
 import ./weighted { Graph, Node }
+import ./whole
 
 pub type Selection {
   // In the order that the paths brought them.
   pub readonly shown: Set<Node> = Set(),
   pub readonly paths: List<List<Node>> = [],
+  pub readonly budget_needed: Int? = none,
 }
   claim every node in @shown {
     any path in @paths { path.has(node) }
@@ -22,7 +24,7 @@ pub fn select(graph: Graph, question: Question) -> Selection {
   claim result.obeys(graph, question)
   claim search.is_exhausted(graph, question, result.shown)
 
-  var selection = if question.join_first { join(graph, question) } else { Selection {} }
+  var selection = if question.join_first { join_first(graph, question) } else { Selection {} }
   guide = Guide.new(graph, question)
   while search.best_path(graph, question, guide, selection.shown) is some(path) {
     invariant selection.obeys(graph, question)
@@ -31,6 +33,19 @@ pub fn select(graph: Graph, question: Question) -> Selection {
   }
 
   selection
+}
+
+// Joins the query nodes, or else says what budget that takes.
+fn join_first(graph: Graph, question: Question) -> Selection {
+  claim result.obeys(graph, question)
+
+  joined = join(graph, question)
+  connected = whole.connected_groups(graph, question)
+  if whole.joins_each_group(graph, question, connected, joined.shown) { return joined }
+
+  smallest = whole.smallest_size(graph, question, connected)
+  if smallest > question.budget { return Selection { ..joined, budget_needed: smallest } }
+  joined
 }
 
 // Chooses paths between query nodes that aren't joined yet, until no more fit.

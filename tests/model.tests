@@ -101,8 +101,12 @@ fn fitting(case: Case, routes: [Route], shown: Set<Text>) -> List<Route> {
 
 // The paths that fit, and whose ends the subgraph doesn't yet join.
 fn joining(case: Case, routes: [Route], shown: Set<Text>) -> List<Route> {
+  fitting(case, unjoined(routes, shown), shown)
+}
+
+fn unjoined(routes: [Route], shown: Set<Text>) -> List<Route> {
   joined = Set.of(inside(routes, shown).map(route => route.ends()))
-  fitting(case, routes, shown).filter(route => not joined.has(route.ends()))
+  routes.filter(route => not joined.has(route.ends()))
 }
 
 fn inside(routes: [Route], nodes: Set<Text>) -> List<Route> {
@@ -117,6 +121,37 @@ fn new_nodes(route: Route, shown: Set<Text>) -> Int {
 
 fn log_gain(route: Route, shown: Set<Text>) -> F64 {
   route.log_strength - F64(max(new_nodes(route, shown), 1)).ln()
+}
+
+// Every smallest set of nodes that joins each connected pair. A set that doesn't join some pair has
+// to grow by one of their paths, so this tries them all, on the smallest sets first.
+fn smallest_whole_sets(routes: [Route]) -> List<Set<Text>> {
+  var by_size = Map.of_pairs([(0, Set.of([List<Text>()]))]), size = 0
+  loop {
+    var whole = List<Set<Text>>()
+    for names in by_size.swap_remove(size) else Set() {
+      nodes = Set.of(names)
+      apart = unjoined(routes, nodes)
+      if apart.is_empty() { whole.push(nodes) }
+      for route in apart.filter(route => route.ends() == apart[0].ends()) {
+        grown = nodes.union(Set.of(route.nodes))
+        by_size.get_or_insert(grown.size, Set()).add(grown.keys().sorted())
+      }
+    }
+
+    if not whole.is_empty() { return whole }
+    size += 1
+  }
+}
+
+fn check_budget_needed(case: Case, routes: [Route], answer: Explanation) {
+  if not case.join_first {
+    expect answer.budget_needed is none
+    return
+  }
+
+  needed = smallest_whole_sets(routes)[0].size
+  expect answer.budget_needed == if needed > case.budget { needed } else { none }
 }
 
 fn check_edges(case: Case, answer: Explanation) {
@@ -162,6 +197,7 @@ fn checked_answer(case: Case) -> Explanation {
   check_paths(case, routes, answer)
   check_edges(case, answer)
   check_gaps(case, routes, answer)
+  check_budget_needed(case, routes, answer)
   answer
 }
 
