@@ -22,8 +22,9 @@ pub type Reason = gaps.Reason
 // no more fit. `budget` is the most nodes to show, counting query nodes. No path goes through an
 // `excluded` node.
 //
-// With `join_first`, paths between query nodes that aren't joined yet come before any others. That
-// takes at most eight different query nodes.
+// With `join_first`, paths between query nodes that aren't joined yet come before any others, and
+// the answer joins every connected pair if any within the budget could. That takes at most eight
+// different query nodes.
 pub fn explain(
   graph: Graph,
   query: [Text],

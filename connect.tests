@@ -261,3 +261,30 @@ test "the budget that it would take covers every group" {
   expect answer.gaps.filter(gap => gap.reason is not :unconnected)
     == [Gap { from: "D", to: "E", reason: :crowded_out }]
 }
+
+test "joining starts over through the strongest of the smallest sets, if it has to" {
+  roomy = explain(graph_two(), ["A", "B", "C"], 5, join_first: true)
+  expect strengths_of(roomy) == "A-x-B (2) B-S-C (1.25)"
+
+  tight = explain(graph_two(), ["A", "B", "C"], 4, join_first: true)
+  expect strengths_of(tight) == "B-S-C (1.25) A-S-C (0.625)"
+  expect tight.nodes == ["B", "S", "C", "A"] and tight.gaps.is_empty()
+  expect tight.budget_needed is none
+
+  by_hub = explain(graph_two(), ["A", "B", "C"], 4, ["S"], join_first: true)
+  expect strengths_of(by_hub) == "B-H-C (0.15) A-H-C (0.1)"
+}
+
+test "separate groups share the budget when joining starts over" {
+  answer = explain(graph_two(), ["A", "B", "C", "D", "E", "U"], 6, join_first: true)
+  expect strengths_of(answer) == "D-E (1) B-S-C (1.25) A-S-C (0.625)"
+  expect not answer.nodes.has("U") and answer.budget_needed is none
+  expect answer.gaps.size == 11 and answer.gaps.all(gap => gap.reason is :unconnected)
+}
+
+test "a tree isn't weakened by the total weight of a query node inside it" {
+  // Both trees have five nodes. The one through s and t passes through b, which is a hub.
+  graph = graph_of("a-s-b-t-c=2 b-leaf=1000 a-u-b u-v-c a-p-q-b=9000")
+  expect explain(graph, ["a", "b", "c"], 5, join_first: true).nodes.sorted()
+    == ["a", "b", "c", "s", "t"]
+}

@@ -106,6 +106,15 @@ pub fn Question.new(
   }
 }
 
+// The same question, with every other ordinary node excluded.
+pub fn Question.only_through(self, nodes: Set<Node>) -> Question {
+  roles = List.filled_by(@roles.size, node => {
+    if @roles[node] is :ordinary and not nodes.has(node) { Role.excluded } else { @roles[node] }
+  })
+
+  Question { ..self, roles }
+}
+
 pub spec fn is_valid(
   graph: Graph,
   query: [Text],

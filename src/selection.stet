@@ -43,9 +43,11 @@ fn join_first(graph: Graph, question: Question) -> Selection {
   connected = whole.connected_groups(graph, question)
   if whole.joins_each_group(graph, question, connected, joined.shown) { return joined }
 
-  smallest = whole.smallest_size(graph, question, connected)
-  if smallest > question.budget { return Selection { ..joined, budget_needed: smallest } }
-  joined
+  smallest = whole.smallest_set(graph, question, connected)
+  if smallest.size > question.budget { return Selection { ..joined, budget_needed: smallest.size } }
+
+  // The strongest paths left no room for the rest, so this starts over.
+  join(graph, question.only_through(smallest))
 }
 
 // Chooses paths between query nodes that aren't joined yet, until no more fit.

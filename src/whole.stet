@@ -3,7 +3,7 @@
 
 import ./groups { Groups, groups_within }
 import ./question { Question }
-import ./tree_sizes { fewest_edges }
+import ./trees { best_tree }
 import ./weighted { Graph, Node }
 
 // Gives the same label to query nodes that some path connects, without an excluded node.
@@ -28,17 +28,16 @@ pub fn joins_each_group(
   )
 }
 
-// The fewest nodes that a whole subgraph can have. No node can serve two groups.
-pub fn smallest_size(graph: Graph, question: Question, connected: Groups) -> Int {
-  var size = 0
+// The nodes of a smallest whole subgraph, which holds the strongest trees of any that's as small.
+// No node can serve two groups, so each gets its own best tree.
+pub fn smallest_set(graph: Graph, question: Question, connected: Groups) -> Set<Node> {
+  var nodes = Set<Node>()
   for at, root in question.query {
-    // A group is counted at its first node, and a node that's connected to no other needs nothing.
+    // A group is joined from its first node, and a node that's connected to no other needs nothing.
     if question.query[..at].any(node => connected[node] == connected[root]) { continue }
     tips = question.query[at + 1..].filter(node => connected[node] == connected[root])
-    if tips.is_empty() { continue }
-
-    size += fewest_edges(graph, question, tips)[(1 << tips.size) - 1][root] + 1
+    if not tips.is_empty() { nodes.add_all(best_tree(graph, question, root, tips)) }
   }
 
-  size
+  nodes
 }

@@ -67,13 +67,14 @@ fn all_paths(case: Case) -> List<Route> {
 
 // Replays the choices, since any of several tied paths may be chosen.
 fn check_paths(case: Case, routes: [Route], answer: Explanation) {
+  for_joining = if case.join_first { routes_for_joining(case, routes, answer) } else { [] }
   var shown = Set<Text>(), listed = List<List<Text>>()
   loop {
     free = routes.filter(route => {
       route.nodes.size == 2 and new_nodes(route, shown) == 0 and not listed.has(route.nodes)
     })
 
-    joins = if case.join_first { joining(case, routes, shown) } else { [] }
+    joins = joining(case, for_joining, shown)
     choices = [free, joins, fitting(case, routes, shown)].first_where(step => not step.is_empty())
       else break
     most = choices.map(route => log_gain(route, shown)).max() else panic("there are choices")
@@ -142,6 +143,70 @@ fn smallest_whole_sets(routes: [Route]) -> List<Set<Text>> {
     if not whole.is_empty() { return whole }
     size += 1
   }
+}
+
+// The paths that an answer was allowed to join its query nodes by. If it had to start over, this
+// also checks which nodes it did that through.
+fn routes_for_joining(case: Case, routes: [Route], answer: Explanation) -> List<Route> {
+  if not has_started_over(case, routes, answer) { return routes }
+  expect can_fall_short(case, routes, Set())
+
+  sets = smallest_whole_sets(routes)
+  chosen = Set.of(answer.nodes.first_items(sets[0].size))
+  expect sets.has(chosen)
+  expect sets.all(
+    rival => log_tree_strength(case, rival) - log_tree_strength(case, chosen) <= tolerance
+  )
+  inside(routes, chosen)
+}
+
+// Whether a whole answer fits, and this one doesn't get there by the best joining path each time.
+fn has_started_over(case: Case, routes: [Route], answer: Explanation) -> Bool {
+  var shown = Set<Text>()
+  for path in answer.paths {
+    if Set.of(path.nodes).difference(shown).is_empty() { continue }
+    if not best_joins(case, routes, shown).any(route => route.nodes == path.nodes) { break }
+    shown.extend(path.nodes)
+  }
+
+  not unjoined(routes, shown).is_empty() and smallest_whole_sets(routes)[0].size <= case.budget
+}
+
+// Whether joining could stop before it's whole, for some way that its ties could fall.
+fn can_fall_short(case: Case, routes: [Route], shown: Set<Text>) -> Bool {
+  best = best_joins(case, routes, shown)
+  if best.is_empty() { return not unjoined(routes, shown).is_empty() }
+  best.any(route => can_fall_short(case, routes, shown.union(Set.of(route.nodes))))
+}
+
+fn best_joins(case: Case, routes: [Route], shown: Set<Text>) -> List<Route> {
+  joins = joining(case, routes, shown)
+  most = joins.map(route => log_gain(route, shown)).max() else return []
+  joins.filter(route => most - log_gain(route, shown) <= tolerance)
+}
+
+// The strongest trees on these nodes take each edge that makes no loop with heavier ones.
+fn log_tree_strength(case: Case, nodes: Set<Text>) -> F64 {
+  weights = weights_of(case.edges)
+  var sum = 0.0, edges = List<Edge>()
+  for from in nodes {
+    if not case.query.has(from) { sum -= weights[from].values().sum().ln() }
+    for to, weight in weights[from] {
+      if nodes.has(to) { edges.push(Edge { from, to, weight }) }
+    }
+  }
+
+  var tree_of = Map.of(nodes.keys(), node => (node, node))
+  for edge in edges.sorted_by(edge => -edge.weight) {
+    (kept, merged) = (tree_of[edge.from], tree_of[edge.to])
+    if kept == merged { continue }
+    sum += edge.weight.ln()
+    for node in nodes {
+      if tree_of[node] == merged { tree_of[node] = kept }
+    }
+  }
+
+  sum
 }
 
 fn check_budget_needed(case: Case, routes: [Route], answer: Explanation) {
@@ -388,12 +453,13 @@ fn crowded_case(seed: Int, weighting: Weighting) -> Case {
 }
 
 // The kinds of case that joining first is tried on.
-type Family = small | crowded | long | ladder | row
+type Family = small | crowded | rivals | long | ladder | row
 
 fn Family.case(self, seed: Int, weighting: Weighting) -> Case {
   case = match self {
     :small => small_case(seed, weighting)
     :crowded => crowded_case(seed, weighting)
+    :rivals => rival_case(seed, weighting)
     :long => long_case(seed, weighting)
     :ladder => ladder_case(seed, weighting)
     :row => row_case(seed, weighting)
@@ -408,4 +474,49 @@ test "answers that join first agree with the model" {
   (family, count) =
     each((Family.small, 500), (:crowded, 300), (:long, 50), (:ladder, 10), (:row, 20))
   for seed in 0..count { _ = checked_answer(family.case(seed, weighting)) }
+}
+
+// Asks with the smallest budget for a whole answer, where joining is likeliest to start over, and
+// with one less and one more. Returns whether the first of those started over.
+fn check_tight_budgets(case: Case) -> Bool {
+  needed = checked_answer(Case { ..case, budget: 0 }).budget_needed else return false
+  expect checked_answer(Case { ..case, budget: needed - 1 }).budget_needed == needed
+  expect is_whole(checked_answer(Case { ..case, budget: needed + 1 }))
+
+  tight = Case { ..case, budget: needed }
+  answer = checked_answer(tight)
+  expect is_whole(answer)
+  has_started_over(tight, all_paths(tight), answer)
+}
+
+fn is_whole(answer: Explanation) -> Bool { answer.gaps.all(gap => gap.reason is :unconnected) }
+
+// Query nodes that are linked only to other nodes, so that many sets are equally small.
+fn rival_case(seed: Int, weighting: Weighting) -> Case {
+  var rng = random.new(seed), edges = List<Edge>()
+  query = List.filled_by(4 + rng.below(5), n => "q{n}")
+  spread = 1 + rng.below(10)
+  for from in query + query + ["n0", "n1"] {
+    edges.push(Edge { from, to: "n{rng.below(6)}", weight: weighting.draw(edit rng, spread) })
+  }
+
+  Case { edges, query, budget: query.size + rng.below(5), excluded: [] }
+}
+
+test "answers that start over agree with the model" {
+  set_time_limit(120s)
+  weighting = each(Weighting.all)
+  (family, count) = each((Family.crowded, 100), (:rivals, 40))
+  started_over = List.filled_by(count, seed => check_tight_budgets(family.case(seed, weighting)))
+
+  // This shows that the cases still reach what they're meant to.
+  expect started_over.count(it_did => it_did) >= 5
+}
+
+// `stet test --for 5m` tries new seeds here.
+test "answers that join first agree with the model for any seed" (seed: Int, weighting: Weighting) {
+  set_time_limit(120s)
+  for family in [Family.small, :crowded, :rivals, :long] {
+    _ = check_tight_budgets(family.case(seed, weighting))
+  }
 }
