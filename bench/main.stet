@@ -55,13 +55,24 @@ fn row(node_count: Int) -> List<Edge> {
     + List.filled_by(node_count - 2, node => edge(node, node + 2, 1))
 }
 
-fn time(title: Str, edges: [Edge], query: [Int], budgets: [Int]) {
+// Every other node links to each of 0 to 7, so all of them make equally small trees. The strongest
+// path is by way of -1, which leaves no room for any.
+fn fan(node_count: Int) -> List<Edge> {
+  var rng = random.new(1), edges: List<Edge> = [edge(0, -1, 1000), edge(-1, 1, 1000)]
+  for node in 8..node_count {
+    for to in 0..8 { edges.push(edge(node, to, 1 + rng.below(9))) }
+  }
+
+  edges
+}
+
+fn time(title: Str, edges: [Edge], query: [Int], budgets: [Int], join_first: Bool = false) {
   building = Clock.monotonic()
   graph = Graph.new(edges)
   Console.print("{title}: {edges.size} edges, built in {Clock.monotonic() - building}")
   for budget in budgets {
     asking = Clock.monotonic()
-    answer = connect.explain(graph, query.map(node => "{node}"), budget)
+    answer = connect.explain(graph, query.map(node => "{node}"), budget, join_first: join_first)
     Console.print(
       "  budget {budget}: {answer.nodes.size} nodes, {answer.paths.size} paths and {answer.gaps.size} gaps in {Clock.monotonic() - asking}"
     )
@@ -78,8 +89,14 @@ fn main() {
   time("uneven cliques", cliques(30, 20), [0, 150], [60, 100, 200])
   time("uneven strip", grid(60, 4, 20), [0, 239], [100, 150, 240])
   time("row", row(300), [0, 1], [50, 100, 200])
+  eight = List.filled_by(8, at => 19_999 - 1_000 * at)
+  time("joining eight", knowledge_base(20_000), eight, [15, 18, 40], join_first: true)
+  scattered = List.filled_by(8, at => at * at * 1_009)
+  time("joining on a grid", grid(224, 224, 20), scattered, [300, 500, 700], join_first: true)
+  time("joining on a fan", fan(12_500), List.filled_by(8, node => node), [9], join_first: true)
   large = knowledge_base(1_000_000)
   time("knowledge base", large, [999_998, 999_999], [5, 20, 100])
   time("two leaves of one hub", large + [edge(-1, 0, 1), edge(-2, 0, 1)], [-1, -2], [20])
   time("five query nodes", large, [500, 5_000, 50_000, 500_000, 999_999], [30])
+  time("joining five", large, [500, 5_000, 50_000, 500_000, 999_999], [30], join_first: true)
 }

@@ -44,6 +44,8 @@ pub fn best_join(graph: Graph, question: Question, shown: Set<Node>) -> List<Nod
   claim if result is some(path) { can_add(question, shown, path) and graph.has_path(path) }
 
   groups = groups_within(graph, shown, question.query)
+  if question.query.all(node => groups[node] == groups[question.query[0]]) { return none }
+
   guide = GroupGuide.new(graph, question, shown, groups)
   var search = Search { graph, question, shown, groups, guide }
   for node in question.query {

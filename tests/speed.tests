@@ -68,3 +68,29 @@ test "a small graph is answered within a test's limit, for any seed" (
 ) {
   show_whole_graph(shape, weighting, seed)
 }
+
+// Asks with the smallest budget for a whole answer, which leaves joining no room to spare.
+fn join_tightly(edges: [Edge], query: [Int]) {
+  graph = Graph.new(edges)
+  names = query.map(node => "{node}")
+  needed = explain(graph, names, 0, join_first: true).budget_needed else panic("0 is too little")
+  answer = explain(graph, names, needed, join_first: true)
+  expect answer.nodes.size == needed and answer.gaps.is_empty()
+}
+
+test "eight query nodes are joined on graphs of every shape within a test's limit" {
+  shape = each(Shape.all)
+  weighting = each(Weighting.all)
+  var rng = random.new(1), edges = List<Edge>()
+  for node in 0..1000 {
+    for other in shape.links(edit rng, node, 1000, 4) {
+      edges.push(Edge {
+        from: "{node}",
+        to: "{other}",
+        weight: weighting.draw(edit rng, node - other),
+      })
+    }
+  }
+
+  join_tightly(edges, List.filled_by(8, at => 125 * at + rng.below(125)))
+}
