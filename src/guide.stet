@@ -71,7 +71,7 @@ pub fn Guide.look_ahead(self, graph: Graph, question: Question, shown: Set<Node>
     node => question.roles[node] is :ordinary and not shown.has(node),
   )
   costs = guide_to(graph, starts_at(by_cost), is_open, roughly)
-  new_nodes = guide_to(graph, starts_at(by_count), is_open, (_, _) => 1)
+  new_nodes = guide_to(graph, starts_at(by_count), is_open, _ => 1)
   ahead = Lookahead { costs, new_nodes }
   prove every walk: List<Node> {
     if @knows_every_finish(graph, question) and question.is_finish(graph, walk) {
@@ -112,7 +112,7 @@ pub fn GroupGuide.new(
   is_open = question.roles.map(role => role is :ordinary)
   GroupGuide {
     costs: guide_to(graph, starts, is_open, roughly),
-    new_nodes: guide_to(graph, starts, is_open, (onto, _) => u32(not shown.has(onto))),
+    new_nodes: guide_to(graph, starts, is_open, _ => 1, free: shown),
   }
 }
 
@@ -120,17 +120,18 @@ fn starts_at(targets: [Exit]) -> List<Visit> {
   targets.map(exit => Visit { node: exit.target, exit })
 }
 
-fn roughly(_onto: Node, cost: StepCost) -> u32 { u32(cost / rough_unit) }
+fn roughly(cost: StepCost) -> u32 { u32(cost / rough_unit) }
 
 // Runs Dijkstra's algorithm backward from all of the starts at once. `charge` says what to count
-// for a step onto a given node, at a given cost.
+// for a step of a given cost, unless it's onto a node that's `free`.
 fn guide_to(
   graph: Graph,
   starts: [Visit],
   is_open: [Bool],
-  charge: fn(Node, StepCost) -> u32,
+  charge: fn(StepCost) -> u32,
+  free: Set<Node> = Set(),
 ) -> Guide {
-  spec most = charge(0, StepCost.max_value())
+  spec most = charge(StepCost.max_value())
 
   proved require starts.all_distinct(start => start.node)
   claim every start in starts { has_started(result.exits, start) }
@@ -155,6 +156,7 @@ fn guide_to(
 
     if not exits[visit.node].has(visit.exit) { continue }
 
+    is_free = free.has(visit.node)
     costs = graph.arrival_costs(visit.node)
     neighbors = graph.neighbors(visit.node)
     for at, node in neighbors {
@@ -162,7 +164,8 @@ fn guide_to(
       invariant has_spread(graph, exits, is_open, most, queue.items() + [visit])
       invariant every seen in neighbors[..at] { is_offered(exits, is_open, most, visit.exit, seen) }
 
-      exit = Exit { ..visit.exit, cost: visit.exit.cost + charge(visit.node, costs[at]) }
+      step = if is_free { 0 } else { charge(costs[at]) }
+      exit = Exit { ..visit.exit, cost: visit.exit.cost + step }
       prove exit.cost <= visit.exit.cost + most
       if is_open[node] and exits[node].offer(exit) { queue.push(Visit { node, exit }, is_cheaper) }
     }

@@ -5,10 +5,12 @@
 // the care that search.stet takes. Trails come to each node cheapest first, and a later one from
 // the same group is only worth following if it has fewer new nodes.
 
+part proofs/joins
+
 import ./groups { Groups, groups_within }
 import ./guide { GroupGuide, rough_unit }
 import ./question { Question }
-import ./search { can_add, in_query_order, score }
+import ./search { can_add, count_new, in_query_order, score }
 import ./weighted { Graph, Node }
 
 // A walk from a query node, which may yet reach one in another group.
@@ -48,17 +50,28 @@ pub fn best_join(graph: Graph, question: Question, shown: Set<Node>) -> List<Nod
 
   guide = GroupGuide.new(graph, question, shown, groups)
   var search = Search { graph, question, shown, groups, guide }
-  for node in question.query {
+  for at, node in question.query {
+    invariant search.is_sound()
+    invariant every trail in search.settled { question.query[..at].has(trail.node) }
+
     cost = graph.start_cost(node)
     new_nodes = Int(not shown.has(node))
     search.extend(Trail { group: search.groups[node], node, previous: none, cost, new_nodes })
   }
 
   while search.queue.pop(is_cheaper) is some(candidate) {
+    invariant search.is_sound()
+
     if search.is_worth_following(candidate) { search.extend(candidate.trail) }
   }
 
-  in_query_order(question, search.nodes_of((try search.best).trail))
+  path = search.nodes_of((try search.best).trail)
+  prove identical(search.graph, graph)
+    and identical(search.question, question)
+    and identical(search.shown, shown)
+  prove can_add(question, shown, path) and graph.has_path(path)
+  prove can_add(question, shown, path.reversed()) and graph.has_path(path.reversed())
+  in_query_order(question, path)
 }
 
 fn is_cheaper(a: Candidate, b: Candidate) -> Bool { (a.cost, a.score) < (b.cost, b.score) }
@@ -71,12 +84,18 @@ fn Search.is_worth_following(self, candidate: Candidate) -> Bool {
 
 // Settles a trail, and tries each step from its end.
 fn Search.extend(edit self, trail: Trail) {
+  proved require @is_sound(), @is_traceable(trail, @settled.size), @is_unfinished(trail)
+  proved require every other in @settled { trail.improves_on(other) }
+  claim @is_sound() and identical(@settled, old @settled + [trail])
+
   position = @settled.size
   @settled.push(trail)
   @fewest[(trail.group, trail.node)] = trail.new_nodes
 
   costs = @graph.step_costs(trail.node)
   for at, node in @graph.neighbors(trail.node) {
+    invariant @is_sound()
+
     cost = trail.cost + costs[at]
     new_nodes = trail.new_nodes + Int(not @shown.has(Int(node)))
     next = @assess(Trail { ..trail, node, previous: position, cost, new_nodes }) else continue
@@ -94,6 +113,10 @@ fn Search.extend(edit self, trail: Trail) {
 
 // The best that a trail could come to, or none if it can't reach another group within the budget.
 fn Search.assess(self, trail: Trail) -> Candidate? {
+  claim if result is some(candidate) {
+    candidate.trail == trail and @shown.size + trail.new_nodes <= @question.budget
+  }
+
   new_nodes = trail.new_nodes + (try @guide.new_nodes.least(trail.node, trail.group))
   if new_nodes > @question.budget - @shown.size { return none }
 
@@ -102,8 +125,25 @@ fn Search.assess(self, trail: Trail) -> Candidate? {
 }
 
 fn Search.nodes_of(self, trail: Trail) -> List<Node> {
+  proved require @is_sound(), @is_finished(trail)
+  claim can_add(@question, @shown, result) and @graph.has_path(result)
+
   var nodes: List<Node> = [trail.node], previous = trail.previous
   while previous is some(position) {
+    invariant every node in nodes { @question.allows(node) }
+    invariant @graph.has_path(nodes) and nodes[0] == trail.node
+    invariant if previous is some(at) {
+      0 <= at < @settled.size
+        and @graph.has_edge(@settled[at].node, nodes[nodes.size - 1])
+        and @settled[at].group == trail.group
+        and count_new(@shown, nodes) + @settled[at].new_nodes == trail.new_nodes
+        and every node in nodes[1..] { @comes_after(at, node) }
+    } else {
+      nodes.size >= 2
+        and @question.asks_about(nodes[nodes.size - 1])
+        and count_new(@shown, nodes) == trail.new_nodes
+    }
+
     nodes.push(@settled[position].node)
     previous = @settled[position].previous
   }

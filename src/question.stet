@@ -1,5 +1,7 @@
 // What a caller asks, checked and put in terms of a graph's node numbers.
 
+part proofs/question
+
 import ./weighted { Graph, Node }
 
 // The most query nodes that can be joined first. Each one can triple the work of finding the fewest
@@ -39,6 +41,7 @@ pub type Question {
   pub readonly excluded: ProofOnly<List<Text>>,
 }
   claim @budget >= 0
+  claim not @join_first or @query.size <= join_limit
   claim @query.size >= 2 and @query.all_distinct(node => node)
   claim every node in @query { @roles.get(node) == :query }
   claim every node, role in @roles { role is not :query or @query.has(node) }
@@ -94,6 +97,7 @@ pub fn Question.new(
     }
   }
 
+  proof counts_each_name_once(graph, query, nodes)
   if nodes.size < 2 { fail :too_few_query_nodes }
   if join_first and nodes.size > join_limit { fail :too_many_query_nodes }
   Question {
@@ -108,6 +112,11 @@ pub fn Question.new(
 
 // The same question, with every other ordinary node excluded.
 pub fn Question.only_through(self, nodes: Set<Node>) -> Question {
+  claim result.budget == @budget
+  claim every path: List<Node> {
+    if result.admits(path) { @admits(path) }
+  }
+
   roles = List.filled_by(@roles.size, node => {
     if @roles[node] is :ordinary and not nodes.has(node) { Role.excluded } else { @roles[node] }
   })
