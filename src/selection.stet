@@ -37,6 +37,7 @@ pub fn select(graph: Graph, question: Question) -> Selection {
 
 // Joins the query nodes, or else says what budget that takes.
 fn join_first(graph: Graph, question: Question) -> Selection {
+  proved require question.join_first
   claim result.obeys(graph, question)
 
   joined = join(graph, question)

@@ -4,7 +4,7 @@
 // only they are weighed. Two pieces never overlap, or there would be a smaller tree still.
 
 import ./question { Question }
-import ./tree_sizes { EdgeCount, Subset, fewest_edges, forks_of }
+import ./tree_sizes { EdgeCount, Subset, Tree, fewest_edges, forks_of }
 import ./weighted { Graph, Node }
 
 // Stands for the smallest trees that join a node to some of the tips.
@@ -23,6 +23,13 @@ type Trees {
 
 // The nodes of the strongest of the smallest trees that join `root` to all of `tips`.
 pub fn best_tree(graph: Graph, question: Question, root: Node, tips: [Node]) -> Set<Node> {
+  proved require tips.size < 8
+  claim every tree: Tree {
+    if tree.spans(graph, question, tips) and tree.nodes[0] == root {
+      result.size <= tree.nodes.size
+    }
+  }
+
   edges = fewest_edges(graph, question, tips)
   trees = Trees { graph, question, edges, forks: List.filled_by(edges.size, forks_of) }
   whole = Piece { subset: edges.size - 1, node: root }
@@ -34,6 +41,7 @@ pub fn best_tree(graph: Graph, question: Question, root: Node, tips: [Node]) -> 
     unvisited.extend(recipes[piece].parts)
   }
 
+  if nodes.size != trees.edges[whole.subset][root] + 1 { panic("the pieces make a smallest tree") }
   nodes
 }
 

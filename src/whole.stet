@@ -31,6 +31,8 @@ pub fn joins_each_group(
 // The nodes of a smallest whole subgraph, which holds the strongest trees of any that's as small.
 // No node can serve two groups, so each gets its own best tree.
 pub fn smallest_set(graph: Graph, question: Question, connected: Groups) -> Set<Node> {
+  proved require question.join_first
+
   var nodes = Set<Node>()
   for at, root in question.query {
     // A group is joined from its first node, and a node that's connected to no other needs nothing.
