@@ -6,7 +6,7 @@ pub module
 import ./src/explanation
 import ./src/gaps
 import ./src/question { Question }
-import ./src/walks { are_joined, could_be_added, is_query_path }
+import ./src/walks { are_joined, can_be_whole, could_be_added, is_query_path, is_whole }
 import ./src/weighted
 
 pub type Edge = weighted.Edge
@@ -122,6 +122,19 @@ pub fn explain(
   // "Unconnected" means that no path exists, and "too long" that some do and none fits.
   claim if succeeds {
     every gap in result.gaps { gap.has_true_reason(graph, budget, excluded) }
+  }
+
+  // An answer that joins first is whole, unless it gives a budget.
+  claim if succeeds and join_first and result.budget_needed is none {
+    is_whole(graph, result.nodes, query, excluded)
+  }
+
+  // That's the least at which any answer could be whole, and it's more than the budget.
+  claim if succeeds and result.budget_needed is some(needed) {
+    join_first
+      and needed > budget
+      and can_be_whole(needed, graph, query, excluded)
+      and not can_be_whole(needed - 1, graph, query, excluded)
   }
 
   explanation.answer(graph, Question.new(graph, query, budget, excluded, join_first))

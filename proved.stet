@@ -1,7 +1,7 @@
 // What must never happen to a caller, proved from the claims of `Graph.new` and `explain`.
 
 import ./connect { Edge, Graph, explain }
-import ./src/walks { Walk, are_joined, fit_in, is_query_path }
+import ./src/walks { Walk, are_joined, can_be_whole, fit_in, is_query_path, is_whole }
 
 // No listed path takes a step that the caller didn't supply.
 pub proof fn no_step_is_invented(edges: [Edge], query: [Text], budget: Int, excluded: [Text]) {
@@ -47,5 +47,31 @@ pub proof fn a_pair_is_never_crowded_out(
     prove walk.stays_in(answer.nodes) and (walk.connects(graph, a, b) or walk.connects(graph, b, a))
     walks.joining_goes_both_ways(graph, answer.nodes, answer.nodes)
     if answer.gaps.first() is some(gap) { prove gap.is_between(a, b) }
+  }
+}
+
+// If any subgraph within the budget joins all the connected query nodes, joining first does. Its
+// only gaps are then between nodes that aren't connected.
+pub proof fn nobody_is_left_out(graph: Graph, query: [Text], budget: Int, excluded: [Text]) {
+  require can_be_whole(budget, graph, query, excluded)
+  claim if explain(graph, query, budget, excluded, true) returns answer {
+    is_whole(graph, answer.nodes, query, excluded)
+      and answer.budget_needed is none
+      and every gap in answer.gaps { gap.reason is :unconnected }
+  }
+}
+
+// Asking again with the budget that an answer gives is enough, and asking with any less isn't.
+pub proof fn the_budget_needed_is_exact(
+  graph: Graph,
+  query: [Text],
+  budget: Int,
+  excluded: [Text],
+  next_budget: Int,
+) {
+  claim if explain(graph, query, budget, excluded, true) returns first
+      and first.budget_needed is some(needed)
+      and explain(graph, query, next_budget, excluded, true) returns second {
+    is_whole(graph, second.nodes, query, excluded) == (next_budget >= needed)
   }
 }

@@ -6,7 +6,7 @@ import ./gaps { Gap, find_gaps }
 import ./question { Question }
 import ./search
 import ./selection { select }
-import ./walks { could_be_added, is_query_path }
+import ./walks { could_be_added, is_query_path, is_whole }
 import ./weighted { Edge, Graph, Node }
 
 pub data Explanation {
@@ -29,6 +29,9 @@ pub data Connection { nodes: List<Text>, strength: F64 }
 pub fn answer(graph: Graph, question: Question) -> Explanation {
   proved require question.is_about(graph)
   claim is_full(graph, question, result.nodes)
+  claim if question.join_first and result.budget_needed is none {
+    is_whole(graph, result.nodes, question.asked, question.excluded)
+  }
 
   chosen = select(graph, question)
   nodes = names_of(graph, chosen.shown)

@@ -4,6 +4,7 @@ import ./guide { Guide }
 import ./joins { best_join }
 import ./question { Question }
 import ./search
+import ./walks { is_whole }
 import ./weighted { Graph, Node }
 import ./whole
 
@@ -21,24 +22,27 @@ pub type Selection {
   }
 
 pub fn select(graph: Graph, question: Question) -> Selection {
-  claim result.obeys(graph, question)
+  proved require question.is_about(graph)
+  claim result.obeys(graph, question) and result.has_joined(graph, question)
   claim search.is_exhausted(graph, question, result.shown)
 
   var selection = if question.join_first { join_first(graph, question) } else { Selection {} }
+  spec joined = selection
   guide = Guide.new(graph, question)
   while search.best_path(graph, question, guide, selection.shown) is some(path) {
-    invariant selection.obeys(graph, question)
+    invariant selection.obeys(graph, question) and selection.extends(joined)
 
     selection.choose(graph, question, path)
   }
 
+  proof whole.more_nodes_stay_whole(graph, question, joined.shown, selection.shown)
   selection
 }
 
 // Joins the query nodes, or else says what budget that takes.
 fn join_first(graph: Graph, question: Question) -> Selection {
-  proved require question.join_first
-  claim result.obeys(graph, question)
+  proved require question.is_about(graph), question.join_first
+  claim result.obeys(graph, question) and result.has_joined(graph, question)
 
   joined = join(graph, question)
   connected = whole.connected_groups(graph, question)
@@ -48,12 +52,17 @@ fn join_first(graph: Graph, question: Question) -> Selection {
   if smallest.size > question.budget { return Selection { ..joined, budget_needed: smallest.size } }
 
   // The strongest paths left no room for the rest, so this starts over.
-  join(graph, question.only_through(smallest))
+  again = join(graph, question.only_through(smallest))
+  if not whole.joins_each_group(graph, question, connected, again.shown) {
+    panic("every path through a set that fits also fits")
+  }
+
+  again
 }
 
 // Chooses paths between query nodes that aren't joined yet, until no more fit.
 fn join(graph: Graph, question: Question) -> Selection {
-  claim result.obeys(graph, question)
+  claim result.obeys(graph, question) and result.budget_needed is none
 
   var selection = Selection {}
   while best_join(graph, question, selection.shown) is some(path) {
@@ -69,7 +78,7 @@ fn join(graph: Graph, question: Question) -> Selection {
 fn Selection.choose(edit self, graph: Graph, question: Question, path: [Node]) {
   proved require @obeys(graph, question)
   proved require search.can_add(question, @shown, path), graph.has_path(path)
-  claim @obeys(graph, question)
+  claim @obeys(graph, question) and @extends(old self)
 
   new_nodes = path.filter(node => not @shown.has(node))
   @add(path)
@@ -104,4 +113,19 @@ fn direct_links(graph: Graph, question: Question, shown: Set<Node>) -> List<List
 pub spec fn Selection.obeys(self, graph: Graph, question: Question) -> Bool {
   @shown.size <= question.budget
     and every path in @paths { question.admits(path) and graph.has_path(path) }
+}
+
+// Whether it's whole if that was asked for, or else says what budget that takes.
+pub spec fn Selection.has_joined(self, graph: Graph, question: Question) -> Bool {
+  match @budget_needed {
+    none => not question.join_first
+      or is_whole(graph, graph.names_in(@shown), question.asked, question.excluded)
+    some(needed) => question.join_first
+      and needed > question.budget
+      and whole.is_smallest_budget(needed, graph, question)
+  }
+}
+
+spec fn Selection.extends(self, earlier: Selection) -> Bool {
+  @budget_needed == earlier.budget_needed and every node in earlier.shown { @shown.has(node) }
 }

@@ -49,6 +49,24 @@ pub spec fn fit_in(size: Int, graph: Graph, from: Text, to: Text, excluded: [Tex
   }
 }
 
+// Whether the subgraph on `shown` joins every two query nodes that are connected.
+pub spec fn is_whole(graph: Graph, shown: [Text], query: [Text], excluded: [Text]) -> Bool {
+  every a in query {
+    every b in query {
+      a == b or not are_connected(graph, a, b, excluded) or are_joined(graph, a, b, shown)
+    }
+  }
+}
+
+// Whether some subgraph of at most `size` nodes is whole, and has no excluded node.
+pub spec fn can_be_whole(size: Int, graph: Graph, query: [Text], excluded: [Text]) -> Bool {
+  any shown: List<Text> {
+    shown.size <= size
+      and (every node in shown { not excluded.has(node) })
+      and is_whole(graph, shown, query, excluded)
+  }
+}
+
 pub proof fn one_step_further(
   size: Int,
   graph: Graph,
@@ -86,6 +104,26 @@ pub proof fn end_to_end(graph: Graph, from: Text, a: Text, b: Text, to: Text, sh
   } by {
     whole = Walk { nodes: head.nodes + tail.nodes }
     prove whole.connects(graph, from, to) and whole.stays_in(shown)
+  }
+}
+
+pub proof fn joined_by_way_of(graph: Graph, a: Text, b: Text, middle: Text, shown: [Text]) {
+  require are_joined(graph, a, middle, shown), are_joined(graph, b, middle, shown)
+  claim are_joined(graph, a, b, shown)
+
+  joining_goes_both_ways(graph, shown, shown)
+  prove every head: Walk {
+    every tail: Walk {
+      if head.connects(graph, a, middle)
+          and head.stays_in(shown)
+          and tail.connects(graph, middle, b)
+          and tail.stays_in(shown) {
+        are_joined(graph, a, b, shown)
+      }
+    }
+  } by {
+    whole = Walk { nodes: head.nodes + tail.nodes[1..] }
+    prove whole.connects(graph, a, b) and whole.stays_in(shown)
   }
 }
 
