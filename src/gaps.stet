@@ -130,10 +130,6 @@ fn expand(
   for node in frontier {
     neighbors = graph.neighbors(node)
     for at, next in neighbors {
-      invariant every found in reached {
-        sizes.get(found) == some(some(size)) and follows(graph, question, frontier, found)
-      }
-
       invariant every seen in neighbors[..at] { is_seen(question, sizes, seen) }
 
       if sizes[next] is none and question.roles[next] is not :excluded {

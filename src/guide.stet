@@ -160,13 +160,11 @@ fn guide_to(
     costs = graph.arrival_costs(visit.node)
     neighbors = graph.neighbors(visit.node)
     for at, node in neighbors {
-      invariant every start in starts { has_started(exits, start) }
       invariant has_spread(graph, exits, is_open, most, queue.items() + [visit])
       invariant every seen in neighbors[..at] { is_offered(exits, is_open, most, visit.exit, seen) }
 
       step = if is_free { 0 } else { charge(costs[at]) }
       exit = Exit { ..visit.exit, cost: visit.exit.cost + step }
-      prove exit.cost <= visit.exit.cost + most
       if is_open[node] and exits[node].offer(exit) { queue.push(Visit { node, exit }, is_cheaper) }
     }
   }

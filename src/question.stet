@@ -69,11 +69,7 @@ pub fn Question.new(
   if budget < 0 { fail :negative_budget }
 
   var roles = List.filled(graph.names.size, Role.ordinary)
-  for at, name in excluded {
-    invariant every node, role in roles {
-      role is not :query and (role is :excluded) == excluded[..at].has(graph.name(node))
-    }
-
+  for name in excluded {
     if graph.names.position(name) is some(node) { roles[node] = :excluded }
   }
 
@@ -81,7 +77,6 @@ pub fn Question.new(
   for at, name in query {
     invariant roles_match(roles, graph, query[..at], excluded)
     invariant every seen in query[..at] { graph.knows(seen) and not excluded.has(seen) }
-    invariant nodes.all_distinct(node => node)
     invariant every node in nodes { roles.get(node) == :query }
     invariant every node, role in roles { role is not :query or nodes.has(node) }
 

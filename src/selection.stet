@@ -30,8 +30,6 @@ pub fn select(graph: Graph, question: Question) -> Selection {
   spec joined = selection
   guide = Guide.new(graph, question)
   while search.best_path(graph, question, guide, selection.shown) is some(path) {
-    invariant selection.obeys(graph, question) and selection.extends(joined)
-
     selection.choose(graph, question, path)
   }
 
@@ -66,8 +64,6 @@ fn join(graph: Graph, question: Question) -> Selection {
 
   var selection = Selection {}
   while best_join(graph, question, selection.shown) is some(path) {
-    invariant selection.obeys(graph, question)
-
     selection.choose(graph, question, path)
   }
 

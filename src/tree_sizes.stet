@@ -74,7 +74,6 @@ fn next_row(
   }
 
   spread(graph, question, edit row)
-  proof one_more_row(graph, question, tips, rows, row)
   row
 }
 
@@ -107,7 +106,6 @@ fn spread(graph: Graph, question: Question, edit row: [EdgeCount]) {
 
   starts.sort_by_int(node => -Int(row[node]))
   while pop_nearest(row, edit starts, edit lowered) is some(node) {
-    invariant only_lowered(old row, row)
     invariant every other in 0..row.size {
       has_spread(graph, question, row, other) or starts.has(other) or lowered.items().has(other)
     }

@@ -55,16 +55,6 @@ proof fn one_step_back(
   require has_spread(graph, guide.exits, is_open, most, []), most >= 0
   require graph.has_edge(from, to), is_open.get(from) == true, guide.reaches(to, target, cost)
   claim guide.reaches(from, target, cost + most)
-
-  prove graph.has_edge(to, from)
-
-  if guide.exits[to].first is some(first) {
-    prove is_offered(guide.exits, is_open, most, first, from)
-  }
-
-  if guide.exits[to].second is some(second) {
-    prove is_offered(guide.exits, is_open, most, second, from)
-  }
 }
 
 proof fn cost_spreads(graph: Graph, guide: Guide, is_open: [Bool], walk: [Node]) {

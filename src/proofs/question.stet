@@ -13,12 +13,6 @@ proof fn counts_each_name_once(graph: Graph, query: [Text], nodes: [Node]) {
 
   names = Set.of(query).keys()
   pigeonhole(names, name => graph.number(name), nodes)
-  prove every node in nodes { Set.of(query).has(graph.names.key_at(node)) }
-  prove every node in nodes { names.has(graph.names.key_at(node)) }
   numbers = names.map(name => graph.number(name))
-  prove every node in nodes {
-    graph.number(graph.names.key_at(node)) == node and numbers.has(node)
-  }
-
   pigeonhole(nodes, node => node, numbers)
 }

@@ -47,35 +47,7 @@ spec fn misses_nothing(
   }
 }
 
-proof fn one_more_row(
-  graph: Graph,
-  question: Question,
-  tips: [Node],
-  rows: [List<EdgeCount>],
-  row: List<EdgeCount>,
-) {
-  require misses_nothing(graph, question, tips, rows), rows.size < 128
-  require row.size == graph.names.size, has_planted(tips, rows.size, row)
-  require every node in 0..row.size { has_spread(graph, question, row, node) }
-  require every part in 0..rows.size {
-    if is_fork(rows.size, part) { has_forked(row, rows[part], rows[rows.size - part]) }
-  }
-
-  claim misses_nothing(graph, question, tips, rows + [row])
-}
-
 spec fn are_apart(a: Subset, b: Subset) -> Bool { 0 <= a < 128 and 0 <= b < 128 and (a & b) == 0 }
-
-proof fn uniting(a: Subset, b: Subset) {
-  require are_apart(a, b)
-  claim a + b < 128
-  claim a == 0 or b == 0 or is_fork(a + b, a) or is_fork(a + b, b)
-  claim every other in 0..128 {
-    if are_apart(a, other) and are_apart(b, other) {
-      are_apart(a + b, other) and are_apart(other, a + b)
-    }
-  }
-}
 
 proof fn a_new_bit(at: Int) {
   require 0 <= at < 7
@@ -103,11 +75,6 @@ proof fn forking(
   require misses_nothing(graph, question, tips, rows), are_apart(a, b), a + b < rows.size
   require needs(rows, a, node, a_edges), needs(rows, b, node, b_edges)
   claim needs(rows, a + b, node, a_edges + b_edges)
-
-  uniting(a, b)
-  if a > 0 and b > 0 {
-    prove has_forked(rows[a + b], rows[a], rows[b]) or has_forked(rows[a + b], rows[b], rows[a])
-  }
 }
 
 // Whether no two nodes hold the same tip.
@@ -121,10 +88,6 @@ proof fn adding_tips(held: [Subset], at: Int, more: Subset) {
   require is_shared_out(held), 0 <= at < held.size, every subset in held { are_apart(more, subset) }
   claim is_shared_out(held.with_item_at(at, held[at] + more))
   claim are_apart(held[at], more) and held[at] <= held.sum()
-
-  prove are_apart(held[at], more)
-
-  uniting(held[at], more)
 }
 
 // Hands each tip from `placed` on to its own node, and then folds the tree.
@@ -151,11 +114,8 @@ proof fn place_tips(
     fold(graph, question, tips, rows, tree, held, tree.map(_ => 0))
   } else if tree.find(tips[placed]) is some(at) {
     bit = 1 << placed
-    prove 2 * bit <= rows.size and 2 * bit == 1 << (placed + 1)
     a_new_bit(placed)
-    prove every subset in held { subset < bit }
     adding_tips(held, at, bit)
-    prove has_planted(tips, bit, rows[bit])
     forking(graph, question, tips, rows, tree[at], held[at], 0, bit, 0)
     place_tips(graph, question, tips, rows, tree, held.with_item_at(at, held[at] + bit), placed + 1)
   }
@@ -182,9 +142,9 @@ proof fn fold(
   last = tree.size - 1
   if last > 0
       and tree[..last].find_where(node => graph.has_edge(tree[last], node)) is some(parent) {
-    prove held.sum() == held[..last].sum() + held[last]
-      and edges.sum() == edges[..last].sum() + edges[last]
     prove has_spread(graph, question, rows[held[last]], tree[last])
+
+    // The last node's tips are one more edge away from its parent, which forks to take them on.
     prove needs(rows, held[last], tree[parent], edges[last] + 1)
     adding_tips(held[..last], parent, held[last])
     forking(

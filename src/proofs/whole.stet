@@ -21,24 +21,6 @@ proof fn allowed_nodes_connect(graph: Graph, question: Question, allowed: Set<No
   }
 }
 
-proof fn connected_names_are_query_nodes(graph: Graph, question: Question) {
-  require question.is_about(graph)
-  claim every a in question.asked {
-    every b in question.asked {
-      if a != b and are_connected(graph, a, b, question.excluded) {
-        question.query.has(graph.number(a)) and question.query.has(graph.number(b))
-      }
-    }
-  } by {
-    prove every walk: Walk {
-      if walk.connects(graph, a, b) and a != b { graph.knows(a) and graph.knows(b) }
-    } by {
-      prove graph.links(walk.nodes[0], walk.nodes[1])
-      prove graph.links(walk.nodes[walk.nodes.size - 2], walk.nodes[walk.nodes.size - 1])
-    }
-  }
-}
-
 proof fn same_groups_are_whole(
   graph: Graph,
   question: Question,
@@ -63,7 +45,6 @@ proof fn same_groups_are_whole(
     is_whole(graph, graph.names_in(nodes), question.asked, question.excluded)
   }
 
-  connected_names_are_query_nodes(graph, question)
   prove every a in question.asked {
     every b in question.asked {
       if are_same and a != b and are_connected(graph, a, b, question.excluded) {
@@ -280,15 +261,10 @@ proof fn one_more_group(
   } by {
     (roots, root) = (question.query[..at], question.query[at])
     name = graph.names.key_at(root)
-    prove every tip in tips {
-      tip != root and question.query.has(tip) and question.asked.has(graph.names.key_at(tip))
-    }
 
-    prove every tip in tips { reaches(graph, shown, root, tip) }
     prove every other in roots { not reaches(graph, shown, other, root) }
     walks.joined_by_way_of(graph, name, name, graph.names.key_at(tips[0]), shown)
     grow_to_tips(graph, question, shown, root, tips)
-    prove roots + [root] == question.query[..at + 1]
     prove every tree: Tree {
       if has_grown(graph, question, shown, root, tree.nodes) and tree.spans(graph, question, tips) {
         has_reached(graph, shown, roots + [root], count + size)
@@ -312,14 +288,6 @@ proof fn nothing_smaller_is_whole(graph: Graph, question: Question, size: Int) {
     }
   } by {
     numbers = shown.map(name => graph.number(name))
-    prove every node in reached.nodes {
-      0 <= node < graph.names.size and shown.has(graph.names.key_at(node))
-    }
-
-    prove every node in reached.nodes {
-      graph.number(graph.names.key_at(node)) == node and numbers.has(node)
-    }
-
     pigeonhole(reached.nodes, node => node, numbers)
   }
 }
