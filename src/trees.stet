@@ -11,15 +11,11 @@ import ./weighted { Graph, Node }
 type Piece { subset: Subset, node: Node }
 
 // One way to make a piece out of others. Its cost leaves out the total weight of the piece's own
-// node, which is counted once, by the step that leaves it.
+// node, which is counted once, by the step that leaves it. So the tips' total weights are counted
+// too, but they're the same for every tree.
 type Recipe { cost: i128, parts: List<Piece> }
 
-type Trees {
-  graph: read Graph,
-  question: read Question,
-  edges: List<List<EdgeCount>>,
-  forks: List<List<Subset>>,
-}
+type Trees { graph: read Graph, edges: List<List<EdgeCount>>, forks: List<List<Subset>> }
 
 // The nodes of the strongest of the smallest trees that join `root` to all of `tips`.
 pub fn best_tree(graph: Graph, question: Question, root: Node, tips: [Node]) -> Set<Node> {
@@ -31,7 +27,7 @@ pub fn best_tree(graph: Graph, question: Question, root: Node, tips: [Node]) -> 
   }
 
   edges = fewest_edges(graph, question, tips)
-  trees = Trees { graph, question, edges, forks: List.filled_by(edges.size, forks_of) }
+  trees = Trees { graph, edges, forks: List.filled_by(edges.size, forks_of) }
   whole = Piece { subset: edges.size - 1, node: root }
   recipes = trees.cheapest_recipes(whole)
 
@@ -87,9 +83,7 @@ fn Trees.recipes(self, piece: Piece) -> List<Recipe> {
   costs = @graph.arrival_costs(node)
   for at, from in @graph.neighbors(node) {
     if @edges[subset][from] + 1 == edges {
-      // A query node's total weight doesn't count against a tree, just as at the start of a path.
-      refund = if @question.roles[from] is :query { @graph.start_cost(from) } else { 0 }
-      recipes.push(Recipe { cost: refund + costs[at], parts: [Piece { subset, node: from }] })
+      recipes.push(Recipe { cost: costs[at], parts: [Piece { subset, node: from }] })
     }
   }
 
