@@ -288,3 +288,10 @@ test "a tree isn't weakened by the total weight of a query node inside it" {
   expect explain(graph, ["a", "b", "c"], 5, join_first: true).nodes.sorted()
     == ["a", "b", "c", "s", "t"]
 }
+
+test "a long joining path takes stronger detours that wouldn't pay on a short one" {
+  // Each detour is 15% stronger, for one more node. The shortcuts only make the end look near.
+  detours = "a-x-m a-p-q-m=2.3 n-y-b n-r-s-b=2.3"
+  graph = graph_of("{detours} m-1-2-3-4-n m-b=0.000001 a-n=0.000001")
+  expect paths_of(explain(graph, ["a", "b"], 12, join_first: true)) == "a-p-q-m-1-2-3-4-n-r-s-b"
+}
