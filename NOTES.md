@@ -1,7 +1,7 @@
 # Notes
 
 ## Open questions
-None.
+- **With eight query nodes, does "a few seconds at most" cover spending what's left of a budget in the hundreds?** Here it covers joining and starting over. What's left is spent by the usual exact search, which can take minutes once hundreds of nodes are shown, as README.md says. I took "choices stay exact, even where a budget in the hundreds is slow" to allow that.
 
 ## Rules that must always hold
 1. I'm never shown more nodes than my budget.

@@ -31,19 +31,38 @@ That prints `Ada - Engine - Charles: 1.5`. The 3 is the budget: the most nodes t
 | `edges` | Every edge between those nodes, whether or not a listed path takes it |
 | `paths` | Each path's `nodes` and `strength`, in the order that they were chosen |
 | `gaps` | Each pair of query nodes that the subgraph doesn't join, with a `reason` |
+| `budget_needed` | With `join_first`, the smallest budget for a whole answer, if this one isn't whole. Otherwise none |
 
 | Reason | What it means |
 |-|-|
 | `:unconnected` | No path joins them, unless it has an excluded node |
 | `:too_long(n)` | Their shortest path has n nodes, which is more than the budget |
-| `:crowded_out` | A path would fit, but other query nodes' paths took the room. Ask about that pair alone, or raise the budget. This only happens with three or more query nodes |
+| `:crowded_out` | A path would fit, but other query nodes' paths took the room. Ask about that pair alone, raise the budget, or join first. This only happens with three or more query nodes |
 
-`Graph.new` fails with a `GraphError` if a weight isn't finite and above 0, a node's total weight overflows, or there are more than 2^30 nodes or edges. `explain` fails with a `QuestionError` if a query node is unknown or excluded, there are fewer than two different ones, or the budget is negative.
+`Graph.new` fails with a `GraphError` if a weight isn't finite and above 0, a node's total weight overflows, or there are more than 2^30 nodes or edges. `explain` fails with a `QuestionError` if a query node is unknown or excluded, there are fewer than two different ones, or the budget is negative. With `join_first`, a question that's otherwise valid fails if it has more than eight different query nodes.
 
 ## How paths are chosen
 Edges have no direction, and a greater weight means a closer relationship. A path's **strength** is the product of its edges' weights, divided by the total weight at each node that it passes through. So with equal weights, a node with 2 edges passes on a half, and a hub with 1,000 passes on a thousandth.
 
 Of all the paths between query nodes that fit the remaining budget, the one with the most strength per new node is added, and so on until none fits. A path has to bring a new node, except that a direct edge between query nodes is listed as soon as both are shown.
+
+Strengths are compared to about one part in 10^9, for paths of up to a million nodes.
+
+## Joining first
+With three or more query nodes, two close ones can use up the budget and leave the others out. To prevent that, pass `join_first: true`.
+
+```stet
+answer = connect.explain(graph, ["Ada", "Charles", "Mary"], 3, join_first: true)
+if answer.budget_needed is some(needed) { Console.print("joining them all takes {needed} nodes") }
+```
+
+Two query nodes are **connected** if some path between them avoids the excluded nodes, and an answer is **whole** if its subgraph joins every connected pair. You get a whole answer whenever one fits the budget. Paths are then chosen in three steps:
+
+1. **Join.** Of the paths that fit, and whose ends the subgraph doesn't yet join, the one with the most strength per new node is added, until none fits.
+2. **Start over if need be.** If that isn't whole but a whole answer fits, those paths are discarded, and step 1 is done again through a smallest set of nodes that's whole. Of equally small sets, it takes the one with the strongest trees: the product of their edges' weights, divided by the total weight of each node that isn't a query node.
+3. **Spend what's left** on any paths, as usual.
+
+If no whole answer fits, step 1's paths stand, and `budget_needed` says what budget it would take.
 
 ## Speed
 Build a `Graph` once, and ask it many questions. These times are from bench/main.stet, on graphs with hubs, for two query nodes and a budget of 20.
@@ -57,10 +76,12 @@ Each question passes over all of the graph that its nodes reach, and again for e
 
 The search is exact. Its time is polynomial in the budget, but can grow steeply. The slowest shape that's known is a long, narrow one: on the benchmark's row, a budget of 50 takes 15 ms, 100 takes 0.2 s, and 200 takes 4 s. So limit the budget or the CPU time if strangers ask the questions.
 
+Joining first costs a few more passes for each joining path. If those paths aren't whole, finding the smallest set takes up to 127 more, and 512 bytes for each node of the graph. Eight query nodes on 100,000 edges take 0.2 to 2 s, even when starting over, and about a minute on 5,000,000. Step 3 is the usual search, so it can still be slow once hundreds of nodes are shown. On a grid whose far corners take about 450 nodes to join, a budget of 500 took 0.3 s, 560 took 30 s, and 700 took 3 minutes.
+
 ## What's proved
 `Graph.new` refuses a weight exactly when it isn't finite and above 0. A graph that it builds has just the nodes that were named, and links two different nodes exactly when an edge between them was supplied. `explain` refuses a question for the reasons listed above, and for no other.
 
-For every answer that `explain` returns:
+For every answer that `explain` returns, with or without `join_first`:
 - It has no more nodes than the budget, and none twice.
 - Its nodes are exactly those on its listed paths.
 - Each path runs between two different query nodes, follows supplied edges, and visits no node twice.
@@ -70,19 +91,25 @@ For every answer that `explain` returns:
 - Two different query nodes have a gap exactly when the subgraph doesn't join them.
 - Each gap's reason is true of the paths that avoid the excluded nodes. `:unconnected` means that there's none, `:too_long(n)` that the shortest has exactly n nodes and that's over the budget, and `:crowded_out` that one fits the budget.
 
+With `join_first`:
+- If any subgraph within the budget is whole and has no excluded node, the answer is whole, and has no `budget_needed`.
+- Otherwise it has one. Asking again with that budget or more gets a whole answer, and asking with less doesn't.
+
+Those two rest partly on checks. It's proved outright that no whole subgraph is smaller than the smallest trees that were counted. That the chosen set is that small, is whole and has no excluded node, and that starting over through it ends whole, is checked on every call that needs it. Without `join_first`, it's proved that there's no `budget_needed`.
+
 The claims are on `explain` in connect.stet, on `Graph.new` in src/weighted.stet, and in proved.stet.
 
 **Where the proofs stop.** They're about calls that return. It isn't proved that a call ends or that it never panics, and they say nothing about weights or strengths in an answer. They take the claims of Stet's `graph` library as given.
 
 ## What's only tested
-- Each path is the best choice at its turn, with hubs discounted.
+- Each path is the best choice at its turn and step, with hubs discounted. Joining goes on while a joining path fits, starts over only if it fell short, and then takes the strongest of the smallest sets.
 - Strengths and the edges' weights are right.
 - A direct edge between query nodes is listed as a path as soon as both are shown.
 - Nodes, paths and gaps are in the right order and direction, and no path, edge or gap is listed twice.
 - An error names the right problem, and `Graph.new` accepts a graph whose totals don't overflow. The limit of 2^30 isn't tested.
-- The search doesn't blow up. Graphs of six shapes have to be answered within a limit on steps (tests/speed.tests).
+- The search doesn't blow up. Graphs of six shapes have to be answered within a limit on steps (tests/speed.tests), and eight query nodes on 100,000 edges within a limit on time (test/eight_nodes.stet).
 
-The first four are compared with a model that lists every path (tests/model.tests). It judges thousands of small graphs, and hundreds of larger ones with paths that reach 40 nodes or answers that reach 25 paths. Their weights are powers of two, fractions, a few parts in 10^9 apart, or hundreds of orders of magnitude apart. One more case has paths of 1,000 nodes.
+The first four are compared with a model that lists every path (tests/model.tests). It judges thousands of small graphs, and hundreds of larger ones with paths that reach 40 nodes or answers that reach 25 paths. Their weights are powers of two, fractions, a few parts in 10^9 apart, or hundreds of orders of magnitude apart. For joining first, it also lists every smallest set, and judges thousands of questions with up to eight query nodes, about a hundred of which start over. Separate cases compare two paths of 1,000, 20,000 and a million nodes (test/long_paths.stet).
 
 ## What's checked at run time
-Indexes and arithmetic that aren't proved safe are checked, and so is the rule that no step of a path has a negative cost. A failed check panics.
+Indexes and arithmetic that aren't proved safe are checked, and so is the rule that no step of a path has a negative cost. So are the smallest set and the result of starting over, as described above. A failed check panics.
