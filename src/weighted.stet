@@ -96,6 +96,15 @@ pub fn Graph.new(edges: [Edge]) -> Graph fails GraphError {
 
   network = Network.undirected(names.size, weights.keys()) else fail :too_large
 
+  // The network has no edge that wasn't supplied. Saying so here makes the proof much quicker.
+  prove every a: Node {
+    every b: Node {
+      if leads_to(network, a, b) {
+        weights.has(ends(a, b)) and is_supplied(ends(a, b), names, edges)
+      }
+    }
+  }
+
   // A node with no edges has no logarithm, and no path starts at it or passes through it.
   log_totals = sums.map(sum => if sum.rounded > 0.0 { scaled_log(sum.corrected()) } else { 0 })
   log_weights = weights.map((_, weight) => scaled_log(weight))
