@@ -1,7 +1,7 @@
 # Notes
 
 ## Open questions
-- **With eight query nodes, does "a few seconds at most" cover spending what's left of a budget in the hundreds?** Here it covers joining and starting over. What's left is spent by the usual exact search, which can take minutes once hundreds of nodes are shown, as README.md says. I took "choices stay exact, even where a budget in the hundreds is slow" to allow that.
+- **Should a cutoff drop a weak path that a whole answer needs?** The cutoff's ticket says that no path below the cutoff is listed, but rule 7 says that joining first gives a whole answer if one fits, and the ticket doesn't mention it. They clash on the ticket's Graph One with A, B, C, joining first and a cutoff of 0.5, where only B–z–C (0.5) reaches C. Rule 7 wins, so that gives A–x–B and B–z–C, and stops. If the cutoff should win, rules 7 and 8 have to be limited to questions without one.
 
 ## Rules that must always hold
 1. I'm never shown more nodes than my budget.
@@ -12,20 +12,29 @@
 6. Each path brought the most strength per new node when it was chosen, with steps through hubs discounted. When I ask to join first, a path is ranked only against those that its step allows.
 7. When I ask to join first, if any answer within my budget could join all my connected query nodes, mine does.
 8. When I'm told what budget that takes, asking again with it gets a whole answer, and asking with one less doesn't.
+9. My answer is never padded with a path that falls below my cutoff. A free direct edge isn't padding, and nor are the joining paths that rule 7 needs.
+10. A cutoff only shortens my answer. Its paths are the first of those that I'd get without it, in the same order.
+11. A cutoff of 0, which is the default, changes nothing.
 
-Rules 1 to 5 hold whether or not I ask to join first.
+Rules 1 to 5 hold whether or not I ask to join first, and rules 1 to 8 hold with any cutoff.
 
 ## Other rules
 - Query nodes count toward the budget. So a path needs a budget of at least 2, and a query node that no listed path reaches isn't shown.
 - Edges have no direction.
 - A pair that only excluded nodes join is unconnected.
 - Choices are exact, even where a budget in the hundreds is slow.
+- The few seconds for eight query nodes cover joining and starting over. They don't cover spending what's left of a budget in the hundreds.
 - Joining first is off by default. With it, an answer is *whole* if its subgraph joins every connected pair of query nodes, and separate groups share the one budget.
 - Joining first adds the best path between query nodes that the subgraph doesn't yet join, until none fits. What's left of the budget is then spent on any paths, whether or not the answer is whole.
 - If those joining paths aren't whole but a whole answer fits, they're discarded and not listed. Joining starts over through a smallest set of nodes that's whole.
 - Of equally small sets, the one with the strongest trees is taken: the product of their edges' weights, divided by the total weight of each node that isn't a query node.
 - The smallest budget for a whole answer is given only when joining first, and only if the answer isn't whole.
-- Joining first refuses more than eight different query nodes. Every other error comes before that one.
+- Joining first refuses more than eight different query nodes. Every other error comes before that one, except a bad cutoff.
+- A path *falls below the cutoff* if its strength is less than the cutoff times that of the strongest path listed before it. The first path never does, and nor does one that's exactly at the cutoff.
+- Spending stops at the first path that brings a new node and falls below the cutoff. That path and all later ones are left out. A free direct edge is listed however weak it is, and doesn't stop the spending.
+- If joining first can be whole, all of its joining paths are kept. If one of them falls below the cutoff, nothing more is spent after them. If it can't be whole, the cutoff applies to the joining paths as to any others.
+- A pair that a cutoff leaves apart is crowded out, if a path between them fits the budget.
+- A cutoff that's below 0, above 1 or not a number is refused. Every other error comes before that one.
 - Names are compared exactly, so case and spacing matter.
 - Edges between the same two nodes add up, whichever way they point, and come back as one edge.
 - An edge from a node to itself has no effect on strength. It makes the node known, so a node with no other edges is then `unconnected` and not an error.
@@ -35,4 +44,4 @@ Rules 1 to 5 hold whether or not I ask to join first.
 - Direct edges that become free to list at the same time are listed strongest first.
 - A hub is discounted and not banned, so it's shown if there's room to spare or nothing better fits.
 - Ties go either way, but the same input gets the same answer. Strengths are compared to about one part in 10^9, for paths of up to a million nodes.
-- A strength too small for an F64 is reported as 0. Such paths are still ranked correctly.
+- A strength too small for an F64 is reported as 0. Such paths are still ranked, and compared with the cutoff, correctly.
