@@ -3,6 +3,7 @@
 
 pub module
 
+import ./src/cutoff { Cutoff }
 import ./src/explanation
 import ./src/gaps
 import ./src/question { Question }
@@ -25,15 +26,21 @@ pub type Reason = gaps.Reason
 // With `join_first`, paths between query nodes that aren't joined yet come before any others, and
 // the answer joins every connected pair if any within the budget could. That takes at most eight
 // different query nodes.
+//
+// A `cutoff` from 0 to 1 stops the spending early, at the first path whose strength is less than
+// that fraction of the strongest before it. It never drops a path that `join_first` needs to join
+// every connected pair.
 pub fn explain(
   graph: Graph,
   query: [Text],
   budget: Int,
   excluded: [Text] = [],
   join_first: Bool = false,
+  cutoff: F64 = 0.0,
 ) -> Explanation fails QuestionError {
   // Every valid question is answered, and no other is.
-  claim succeeds == question.is_valid(graph, query, budget, excluded, join_first)
+  claim succeeds
+    == (question.is_valid(graph, query, budget, excluded, join_first) and 0.0 <= cutoff <= 1.0)
 
   claim if succeeds {
     result.nodes.size <= budget and result.nodes.all_distinct(node => node)
@@ -137,5 +144,7 @@ pub fn explain(
       and not can_be_whole(needed - 1, graph, query, excluded)
   }
 
-  explanation.answer(graph, Question.new(graph, query, budget, excluded, join_first))
+  asked = Question.new(graph, query, budget, excluded, join_first)
+  limit = Cutoff.of(cutoff) else fail :bad_cutoff
+  explanation.answer(graph, asked, limit)
 }

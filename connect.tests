@@ -295,3 +295,97 @@ test "a long joining path takes stronger detours that wouldn't pay on a short on
   graph = graph_of("{detours} m-1-2-3-4-n m-b=0.000001 a-n=0.000001")
   expect paths_of(explain(graph, ["a", "b"], 12, join_first: true)) == "a-p-q-m-1-2-3-4-n-r-s-b"
 }
+
+fn graph_with_hub() -> Graph { graph_of("A-x-B=4 A-y-B=3 A-H-B H-L=98 B-z-C") }
+
+// The paths from A to B, with a budget of 10.
+fn cut_at(graph: Graph, cutoff: F64) -> Text {
+  strengths_of(explain(graph, ["A", "B"], 10, cutoff: cutoff))
+}
+
+test "a cutoff leaves out weak paths, and keeps one that's exactly at it" {
+  graph = graph_with_hub()
+  everything = "A-x-B (2) A-y-B (1.5) A-H-B (0.01)"
+  expect strengths_of(explain(graph, ["A", "B"], 10)) == everything
+  expect cut_at(graph, each(0.0, -0.0)) == everything
+  expect cut_at(graph, each(0.76, 1.0)) == "A-x-B (2)"
+
+  answer = explain(graph, ["A", "B"], 10, cutoff: each(0.1, 0.75))
+  expect strengths_of(answer) == "A-x-B (2) A-y-B (1.5)"
+  expect answer.nodes == ["A", "x", "B", "y"] and answer.edges.size == 4
+}
+
+test "the budget still applies with a cutoff, and the first path is always kept" {
+  graph = graph_with_hub()
+  expect strengths_of(explain(graph, ["A", "B"], 3, cutoff: 0.1)) == "A-x-B (2)"
+  expect strengths_of(explain(graph, ["A", "B"], 10, ["x", "y"], cutoff: 1.0)) == "A-H-B (0.01)"
+}
+
+test "spending stops at the first weak path, though a later one is stronger" {
+  graph = graph_of("A-x-B=4 A-y-B=2 A-p-q-B=6")
+  expect cut_at(graph, 0.5) == "A-x-B (2) A-y-B (1) A-p-q-B (1.5)"
+  expect cut_at(graph, 0.6) == "A-x-B (2)"
+}
+
+test "a cutoff is measured from the strongest path so far, which needn't be the first" {
+  graph = graph_of("A-x-B=2 A-p-q-B=5 A-y-B")
+  expect cut_at(graph, 0.4) == "A-x-B (1) A-p-q-B (1.25) A-y-B (0.5)"
+  expect cut_at(graph, 0.45) == "A-x-B (1) A-p-q-B (1.25)"
+}
+
+test "a free direct edge is listed however weak it is, and doesn't stop the spending" {
+  expect cut_at(graph_of("A-x-B=4 A-B=0.01"), 0.5) == "A-x-B (2) A-B (0.01)"
+  expect cut_at(graph_of("A-x-B=4 A-B=0.01 A-y-B=3"), 0.5) == "A-x-B (2) A-B (0.01) A-y-B (1.5)"
+}
+
+test "a weak direct edge that would bring a node isn't free" {
+  answer = explain(graph_of("A-x-B=4 B-C=0.1 A-C=0.01"), ["A", "B", "C"], 10, cutoff: 0.5)
+  expect strengths_of(answer) == "A-x-B (2)"
+}
+
+test "a pair that a cutoff leaves apart is crowded out" {
+  answer = explain(graph_with_hub(), ["A", "B", "C"], 10, cutoff: 0.5)
+  expect strengths_of(answer) == "A-x-B (2) A-y-B (1.5)"
+  expect answer.gaps == [
+    Gap { from: "A", to: "C", reason: :crowded_out },
+    Gap { from: "B", to: "C", reason: :crowded_out },
+  ]
+}
+
+test "a cutoff stops the spending of what's left after joining" {
+  answer = explain(graph_with_hub(), ["A", "B", "C"], 10, join_first: true, cutoff: 0.2)
+  expect strengths_of(answer) == "A-x-B (2) B-z-C (0.5) A-y-B (1.5)"
+  expect answer.gaps.is_empty() and not answer.nodes.has("H")
+}
+
+test "a cutoff compares strengths that are too small for an F64" {
+  graph = graph_of("A-x-B=1e-200 x-L A-y=1e-200 y-B=1e-202 y-M")
+  expect explain(graph, ["A", "B"], 10).paths.map(path => path.strength) == [0.0, 0.0]
+  expect cut_at(graph, 0.1) == "A-x-B (0)"
+  expect cut_at(graph, each(0.001, 0.01)) == "A-x-B (0) A-y-B (0)"
+}
+
+test "a cutoff is compared to one part in 10^9, however small it is" {
+  (strong, weak) = each((3.0, 3.0), (0.7, 0.07), (3e300, 1e299), (1e-290, 7e-300), (1e150, 3e-160))
+  graph = graph_of("A-B={strong} A-y-B={2.0 * weak}")
+  expect explain(graph, ["A", "B"], 10, cutoff: weak / strong).paths.size == 2
+
+  weaker = graph_of("A-B={strong} A-y-B={2.0 * weak * (1.0 - 2e-9)}")
+  expect explain(weaker, ["A", "B"], 10, cutoff: weak / strong).paths.size == 1
+}
+
+test "a cutoff has to be a number from 0 to 1, and other errors come before that" {
+  cutoff = each(-0.1, 1.5, F64.infinity(), 0.0 / 0.0, -F64.from_bits(1), 1.0 + F64.epsilon())
+  graph = graph_with_hub()
+  expect explain(graph, ["A", "B"], each(0, 10), cutoff: cutoff) fails :bad_cutoff
+  expect explain(graph, ["A", "Z"], 10, cutoff: cutoff) fails :unknown_query_node("Z")
+  expect explain(graph, ["A", "B"], 10, ["B"], cutoff: cutoff) fails :excluded_query_node("B")
+  expect explain(graph, ["A", "A"], 10, cutoff: cutoff) fails :too_few_query_nodes
+  expect explain(graph, ["A", "B"], -1, cutoff: cutoff) fails :negative_budget
+
+  nine = List.filled_by(9, at => "n{at}")
+  row = graph_of(nine.join("-"))
+  expect explain(row, nine, 9, join_first: true, cutoff: cutoff) fails :too_many_query_nodes
+}
+
+expect "{QuestionError.bad_cutoff}" == "the cutoff has to be a number from 0 to 1"

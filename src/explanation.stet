@@ -2,6 +2,7 @@
 
 part proofs/explanation
 
+import ./cutoff { Cutoff }
 import ./gaps { Gap, find_gaps }
 import ./question { Question }
 import ./search
@@ -26,14 +27,14 @@ pub data Explanation {
 // A path from one query node to a later one.
 pub data Connection { nodes: List<Text>, strength: F64 }
 
-pub fn answer(graph: Graph, question: Question) -> Explanation {
+pub fn answer(graph: Graph, question: Question, cutoff: Cutoff) -> Explanation {
   proved require question.is_about(graph)
   claim is_full(graph, question, result.nodes)
   claim if question.join_first and result.budget_needed is none {
     is_whole(graph, result.nodes, question.asked, question.excluded)
   }
 
-  chosen = select(graph, question)
+  chosen = select(graph, question, cutoff)
   nodes = names_of(graph, chosen.shown)
   proof nothing_more_fits(graph, question, chosen.shown, nodes)
   proof walks.joining_goes_both_ways(graph, graph.names_in(chosen.shown), nodes)

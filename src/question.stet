@@ -14,6 +14,7 @@ pub type QuestionError =
   | excluded_query_node(Text)
   | negative_budget
   | too_many_query_nodes
+  | bad_cutoff
 
 QuestionError is Shown {
   fn text(self) -> Text {
@@ -23,6 +24,7 @@ QuestionError is Shown {
       :excluded_query_node(name) => "the query node {name} is also excluded"
       :negative_budget => "the budget can't be negative"
       :too_many_query_nodes => "at most {join_limit} different query nodes can be joined first"
+      :bad_cutoff => "the cutoff has to be a number from 0 to 1"
     }
   }
 }

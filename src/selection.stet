@@ -1,5 +1,6 @@
-// Chooses paths one after another, until no more fit the budget.
+// Chooses paths one after another, until no more fit the budget or one falls below the cutoff.
 
+import ./cutoff { Cutoff }
 import ./guide { Guide }
 import ./joins { best_join }
 import ./question { Question }
@@ -13,6 +14,8 @@ pub type Selection {
   pub readonly shown: Set<Node> = Set(),
   pub readonly paths: List<List<Node>> = [],
   pub readonly budget_needed: Int? = none,
+  // The cost of the strongest path.
+  least_cost: i128? = none,
 }
   claim every node in @shown {
     any path in @paths { path.has(node) }
@@ -21,7 +24,7 @@ pub type Selection {
     every node in path { @shown.has(node) }
   }
 
-pub fn select(graph: Graph, question: Question) -> Selection {
+pub fn select(graph: Graph, question: Question, cutoff: Cutoff) -> Selection {
   proved require question.is_about(graph)
   claim result.obeys(graph, question) and result.has_joined(graph, question)
   claim search.is_exhausted(graph, question, result.shown)
@@ -30,6 +33,7 @@ pub fn select(graph: Graph, question: Question) -> Selection {
   spec joined = selection
   guide = Guide.new(graph, question)
   while search.best_path(graph, question, guide, selection.shown) is some(path) {
+    if selection.is_too_weak(graph, cutoff, path) { break }
     selection.choose(graph, question, path)
   }
 
@@ -70,6 +74,11 @@ fn join(graph: Graph, question: Question) -> Selection {
   selection
 }
 
+// Whether a path would fall below the cutoff, if it came next.
+fn Selection.is_too_weak(self, graph: Graph, cutoff: Cutoff, path: [Node]) -> Bool {
+  @least_cost is some(least) and cutoff.rejects(graph.cost(path), least)
+}
+
 // Adds a path, and then the direct links that it makes free.
 fn Selection.choose(edit self, graph: Graph, question: Question, path: [Node]) {
   proved require @obeys(graph, question)
@@ -77,23 +86,25 @@ fn Selection.choose(edit self, graph: Graph, question: Question, path: [Node]) {
   claim @obeys(graph, question) and @extends(old self)
 
   new_nodes = path.filter(node => not @shown.has(node))
-  @add(path)
+  @add(graph, path)
   links = direct_links(graph, question, @shown)
   for link in links {
     invariant every other in links { search.count_new(@shown, other) == 0 }
 
     // A link with no new end was listed in an earlier round.
-    if link != path and link.any(node => new_nodes.has(node)) { @add(link) }
+    if link != path and link.any(node => new_nodes.has(node)) { @add(graph, link) }
   }
 }
 
-fn Selection.add(edit self, path: [Node]) {
+fn Selection.add(edit self, graph: Graph, path: [Node]) {
   claim @shown.size <= old @shown.size + search.count_new(old @shown, path)
   claim every node in old @shown { @shown.has(node) }
   claim @paths == old @paths + [path]
 
   for node in path { @shown.add(node) }
   @paths.push(path)
+  cost = graph.cost(path)
+  @least_cost = min(@least_cost else cost, cost)
 }
 
 // The edges between shown query nodes, strongest first. They need no new node, so the search passes

@@ -213,6 +213,17 @@ fn share(strength: F64, weight: F64, total: F64) -> F64 {
 // path underflows. A path costs its first node's `start_cost`, plus the cost of each step.
 internal fn Graph.start_cost(self, node: Node) -> i128 { -i128(@log_totals[node]) }
 
+// The cost of a whole path, which is the same in both directions.
+internal fn Graph.cost(self, path: [Node]) -> i128 {
+  var cost = @start_cost(path[0])
+  for at in 0..path.size - 1 {
+    weight = @weight(path[at], path[at + 1]) else panic("a path follows the graph's edges")
+    cost += i128(@log_totals[path[at]]) - scaled_log(weight)
+  }
+
+  cost
+}
+
 // The cost of the step to each of a node's neighbors.
 internal fn Graph.step_costs(self, node: Node) -> [StepCost] {
   @outward_costs[@network.graph.first_edge(node)..@network.graph.first_edge(node + 1)]
