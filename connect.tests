@@ -389,3 +389,37 @@ test "a cutoff has to be a number from 0 to 1, and other errors come before that
 }
 
 expect "{QuestionError.bad_cutoff}" == "the cutoff has to be a number from 0 to 1"
+
+test "a cutoff keeps the weak paths that make an answer whole, and spends nothing after them" {
+  (budget, cutoff) = (each(5, 10), each(0.26, 0.5, 1.0))
+  answer = explain(graph_with_hub(), ["A", "B", "C"], budget, join_first: true, cutoff: cutoff)
+  expect strengths_of(answer) == "A-x-B (2) B-z-C (0.5)"
+  expect answer.gaps.is_empty() and answer.budget_needed is none
+}
+
+test "a cutoff keeps the weak paths that joining starts over with" {
+  answer = explain(graph_two(), ["A", "B", "C"], 4, join_first: true, cutoff: 1.0)
+  expect strengths_of(answer) == "B-S-C (1.25) A-S-C (0.625)" and answer.gaps.is_empty()
+}
+
+test "a cutoff drops weak joining paths from an answer that can't be whole" {
+  graph = graph_of("A-x-B=4 A-y-B=3 B-z-C D-p-q-E=0.1")
+  query: List<Text> = ["A", "B", "C", "D", "E"]
+  uncut = explain(graph, query, 8, join_first: true, cutoff: each(0.0, 0.25))
+  expect strengths_of(uncut) == "A-x-B (2) B-z-C (0.5) A-y-B (1.5)"
+
+  short = explain(graph, query, 8, join_first: true, cutoff: 0.5)
+  expect strengths_of(short) == "A-x-B (2)" and short.nodes == ["A", "x", "B"]
+  expect short.gaps.has(Gap { from: "B", to: "C", reason: :crowded_out })
+  expect short.budget_needed == 9
+
+  whole = explain(graph, query, 9, join_first: true, cutoff: 0.5)
+  expect strengths_of(whole) == "A-x-B (2) B-z-C (0.5) D-p-q-E (0.025)"
+}
+
+test "a weak free edge among the joining paths doesn't stop the spending" {
+  graph = graph_of("A-x-B=4 A-B=0.01 B-z-C=3 A-y-B=2 D-p-q-r-s-E=0.1")
+  query: List<Text> = each(["A", "B", "C"], ["A", "B", "C", "D", "E"])
+  answer = explain(graph, query, 6, join_first: true, cutoff: 0.5)
+  expect strengths_of(answer) == "A-x-B (2) A-B (0.01) B-z-C (1.5) A-y-B (1)"
+}

@@ -30,6 +30,11 @@ pub fn select(graph: Graph, question: Question, cutoff: Cutoff) -> Selection {
   claim search.is_exhausted(graph, question, result.shown)
 
   var selection = if question.join_first { join_first(graph, question) } else { Selection {} }
+  if selection.cut_short(graph, cutoff) is some(shorter) {
+    // The spending stops here either way, but a whole answer can't do without its joining paths.
+    return if selection.budget_needed is none { selection } else { shorter }
+  }
+
   spec joined = selection
   guide = Guide.new(graph, question)
   while search.best_path(graph, question, guide, selection.shown) is some(path) {
@@ -72,6 +77,18 @@ fn join(graph: Graph, question: Question) -> Selection {
   }
 
   selection
+}
+
+// What comes before the first path that falls below the cutoff and isn't free, if there is one.
+fn Selection.cut_short(self, graph: Graph, cutoff: Cutoff) -> Selection? {
+  var kept = Selection { budget_needed: @budget_needed }
+  for path in @paths {
+    is_free = path.all(node => kept.shown.has(node))
+    if not is_free and kept.is_too_weak(graph, cutoff, path) { return kept }
+    kept.add(graph, path)
+  }
+
+  none
 }
 
 // Whether a path would fall below the cutoff, if it came next.
