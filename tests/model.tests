@@ -520,3 +520,85 @@ test "answers that join first agree with the model for any seed" (seed: Int, wei
     _ = check_tight_budgets(family.case(seed, weighting))
   }
 }
+
+// How many of the paths that were chosen without a cutoff are kept with one. A path counts as below
+// the cutoff only if it's short of it by more than `slack`.
+fn count_kept(case: Case, routes: [Route], full: Explanation, cutoff: F64, slack: F64) -> Int {
+  weights = weights_of(case.edges)
+  must_be_whole = case.join_first and full.budget_needed is none
+  var shown = Set<Text>(), earlier = List<F64>(), has_stopped = false
+  for at, path in full.paths {
+    strength = log_strength(weights, path.nodes)
+    if not path.nodes.all(node => shown.has(node)) {
+      if earlier.max() is some(most) and strength + slack < cutoff.ln() + most {
+        has_stopped = true
+      }
+
+      if has_stopped and (not must_be_whole or unjoined(routes, shown).is_empty()) { return at }
+    }
+
+    shown.extend(path.nodes)
+    earlier.push(strength)
+  }
+
+  full.paths.size
+}
+
+// Asks again with cutoffs that are exactly at some of the answer's paths, and just above them.
+// Returns how many of those shortened the answer.
+fn check_cutoffs(case: Case) -> Int {
+  full = checked_answer(case)
+  routes = all_paths(case)
+  weights = weights_of(case.edges)
+  strengths = full.paths.map(path => log_strength(weights, path.nodes))
+  var cutoffs: List<F64> = [0.0, 0.1, 1.0]
+  for at in 1..strengths.size by 1 + strengths.size / 5 {
+    fraction = (strengths[at] - (strengths[..at].max() else panic("there's one before"))).exp()
+    cutoffs.extend([fraction, fraction * (1.0 + 3.0 * tolerance)].filter(near => near <= 1.0))
+  }
+
+  graph = Graph.new(case.edges)
+  var shortened = 0
+  for cutoff in cutoffs {
+    answer = explain(graph, case.query, case.budget, case.excluded, case.join_first, cutoff)
+
+    // A path that's short by about one part in 10^9 may go either way.
+    expect answer.paths.size >= count_kept(case, routes, full, cutoff, tolerance / 100.0)
+    expect answer.paths.size <= count_kept(case, routes, full, cutoff, tolerance * 2.0)
+    expect answer.paths == full.paths[..answer.paths.size]
+    expect answer.nodes == Set.of(answer.paths.flat_map(path => path.nodes)).keys()
+    expect answer.budget_needed == full.budget_needed
+    check_edges(case, answer)
+    check_gaps(case, routes, answer)
+    if answer.paths.size < full.paths.size { shortened += 1 }
+  }
+
+  shortened
+}
+
+test "answers with a cutoff agree with the model" {
+  set_time_limit(120s)
+  weighting = each(Weighting.all)
+  join_first = each(false, true)
+  (family, count) =
+    each((Family.small, 300), (:crowded, 100), (:rivals, 40), (:long, 20), (:row, 10))
+  shortened = List.filled_by(count, seed => check_cutoffs(Case {
+    ..family.case(seed, weighting),
+    join_first,
+  }))
+
+  // This shows that the cases still reach what they're meant to.
+  expect shortened.sum() >= 5
+}
+
+// `stet test --for 5m` tries new seeds here.
+test "answers with a cutoff agree with the model for any seed" (
+  seed: Int,
+  weighting: Weighting,
+  join_first: Bool,
+) {
+  set_time_limit(120s)
+  for family in [Family.small, :crowded, :rivals, :long] {
+    _ = check_cutoffs(Case { ..family.case(seed, weighting), join_first })
+  }
+}
