@@ -77,8 +77,9 @@ pub fn explain(
     }
   }
 
-  // Choosing stops only when no more paths fit, so an answer is only empty if none fits at all.
-  claim if succeeds {
+  // Without a cutoff, choosing stops only when no more paths fit. With one or without, an answer is
+  // only empty if none fits at all.
+  claim if succeeds and (cutoff == 0.0 or result.paths.is_empty()) {
     every path: List<Text> {
       if is_query_path(graph, path, query, excluded) {
         not could_be_added(path, result.nodes, budget)

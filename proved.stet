@@ -4,9 +4,15 @@ import ./connect { Edge, Graph, explain }
 import ./src/walks { Walk, are_joined, can_be_whole, fit_in, is_query_path, is_whole }
 
 // No listed path takes a step that the caller didn't supply.
-pub proof fn no_step_is_invented(edges: [Edge], query: [Text], budget: Int, excluded: [Text]) {
+pub proof fn no_step_is_invented(
+  edges: [Edge],
+  query: [Text],
+  budget: Int,
+  excluded: [Text],
+  cutoff: F64,
+) {
   claim if Graph.new(edges) returns graph
-      and explain(graph, query, budget, excluded) returns answer {
+      and explain(graph, query, budget, excluded, cutoff: cutoff) returns answer {
     every path in answer.paths {
       every at in 1..path.nodes.size {
         edges.any(edge => edge.joins(path.nodes[at - 1], path.nodes[at]))
@@ -21,11 +27,14 @@ pub proof fn something_is_shown(
   query: [Text],
   budget: Int,
   excluded: [Text],
+  cutoff: F64,
   a: Text,
   b: Text,
 ) {
   require query.has(a), query.has(b), a != b, fit_in(budget, graph, a, b, excluded)
-  claim if explain(graph, query, budget, excluded) returns answer { not answer.paths.is_empty() }
+  claim if explain(graph, query, budget, excluded, cutoff: cutoff) returns answer {
+    not answer.paths.is_empty()
+  }
 
   walks.a_path_fits(budget, graph, query, a, b, excluded)
 }
@@ -37,12 +46,15 @@ pub proof fn a_pair_is_never_crowded_out(
   b: Text,
   budget: Int,
   excluded: [Text],
+  cutoff: F64,
 ) {
   require fit_in(budget, graph, a, b, excluded), a != b
-  claim if explain(graph, [a, b], budget, excluded) returns answer { answer.gaps.is_empty() }
+  claim if explain(graph, [a, b], budget, excluded, cutoff: cutoff) returns answer {
+    answer.gaps.is_empty()
+  }
 
-  if explain(graph, [a, b], budget, excluded) returns answer {
-    something_is_shown(graph, [a, b], budget, excluded, a, b)
+  if explain(graph, [a, b], budget, excluded, cutoff: cutoff) returns answer {
+    something_is_shown(graph, [a, b], budget, excluded, cutoff, a, b)
     walk = Walk { nodes: answer.paths[0].nodes }
     prove walk.stays_in(answer.nodes) and (walk.connects(graph, a, b) or walk.connects(graph, b, a))
     walks.joining_goes_both_ways(graph, answer.nodes, answer.nodes)
@@ -52,9 +64,15 @@ pub proof fn a_pair_is_never_crowded_out(
 
 // If any subgraph within the budget joins all the connected query nodes, joining first does. Its
 // only gaps are then between nodes that aren't connected.
-pub proof fn nobody_is_left_out(graph: Graph, query: [Text], budget: Int, excluded: [Text]) {
+pub proof fn nobody_is_left_out(
+  graph: Graph,
+  query: [Text],
+  budget: Int,
+  excluded: [Text],
+  cutoff: F64,
+) {
   require can_be_whole(budget, graph, query, excluded)
-  claim if explain(graph, query, budget, excluded, true) returns answer {
+  claim if explain(graph, query, budget, excluded, true, cutoff) returns answer {
     is_whole(graph, answer.nodes, query, excluded)
       and answer.budget_needed is none
       and every gap in answer.gaps { gap.reason is :unconnected }
@@ -67,11 +85,13 @@ pub proof fn the_budget_needed_is_exact(
   query: [Text],
   budget: Int,
   excluded: [Text],
+  cutoff: F64,
   next_budget: Int,
+  next_cutoff: F64,
 ) {
-  claim if explain(graph, query, budget, excluded, true) returns first
+  claim if explain(graph, query, budget, excluded, true, cutoff) returns first
       and first.budget_needed is some(needed)
-      and explain(graph, query, next_budget, excluded, true) returns second {
+      and explain(graph, query, next_budget, excluded, true, next_cutoff) returns second {
     is_whole(graph, second.nodes, query, excluded) == (next_budget >= needed)
   }
 }

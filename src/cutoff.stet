@@ -15,6 +15,9 @@ pub type Cutoff {
 
 // Returns none unless `fraction` is a number from 0 to 1.
 pub fn Cutoff.of(fraction: F64) -> Cutoff? {
+  claim (result is not none) == (0.0 <= fraction <= 1.0)
+  claim if result is some(cutoff) { (cutoff.margin is none) == (fraction == 0.0) }
+
   if not (0.0 <= fraction <= 1.0) { return none }
   if fraction == 0.0 { return Cutoff { margin: none } }
   Cutoff { margin: i128(tolerance) - scaled_log(fraction) }

@@ -4,6 +4,7 @@ part proofs/explanation
 
 import ./cutoff { Cutoff }
 import ./gaps { Gap, find_gaps }
+import ./groups
 import ./question { Question }
 import ./search
 import ./selection { select }
@@ -29,20 +30,33 @@ pub data Connection { nodes: List<Text>, strength: F64 }
 
 pub fn answer(graph: Graph, question: Question, cutoff: Cutoff) -> Explanation {
   proved require question.is_about(graph)
-  claim is_full(graph, question, result.nodes)
+  proved require every name in question.asked { question.query.has(graph.number(name)) }
+  claim if cutoff.margin is none or result.paths.is_empty() {
+    is_full(graph, question, result.nodes)
+  }
+
   claim if question.join_first and result.budget_needed is none {
     is_whole(graph, result.nodes, question.asked, question.excluded)
   }
 
+  claim has_every_gap(graph, question, result.nodes, result.gaps)
+
   chosen = select(graph, question, cutoff)
   nodes = names_of(graph, chosen.shown)
-  proof nothing_more_fits(graph, question, chosen.shown, nodes)
+  prove if search.is_exhausted(graph, question, chosen.shown) {
+    is_full(graph, question, nodes)
+  } by {
+    nothing_more_fits(graph, question, chosen.shown, nodes)
+  }
+
   proof walks.joining_goes_both_ways(graph, graph.names_in(chosen.shown), nodes)
+  found = find_gaps(graph, question, chosen.shown)
+  proof no_gap_is_missed(graph, question, chosen.shown, nodes, found)
   Explanation {
     nodes,
     edges: edges_among(graph, chosen.shown),
     paths: chosen.paths.map(path => connection(graph, path)),
-    gaps: find_gaps(graph, question, chosen.shown),
+    gaps: found,
     budget_needed: chosen.budget_needed,
   }
 }
@@ -89,6 +103,14 @@ pub spec fn is_full(graph: Graph, question: Question, shown: [Text]) -> Bool {
   every path: List<Text> {
     if is_query_path(graph, path, question.asked, question.excluded) {
       not could_be_added(path, shown, question.budget)
+    }
+  }
+}
+
+pub spec fn has_every_gap(graph: Graph, question: Question, shown: [Text], found: [Gap]) -> Bool {
+  every a in question.asked {
+    every b in question.asked {
+      a == b or walks.are_joined(graph, a, b, shown) or found.any(gap => gap.is_between(a, b))
     }
   }
 }

@@ -23,11 +23,14 @@ pub type Selection {
   claim every path in @paths {
     every node in path { @shown.has(node) }
   }
+  claim (@least_cost is none) == @paths.is_empty()
 
 pub fn select(graph: Graph, question: Question, cutoff: Cutoff) -> Selection {
   proved require question.is_about(graph)
   claim result.obeys(graph, question) and result.has_joined(graph, question)
-  claim search.is_exhausted(graph, question, result.shown)
+  claim if cutoff.margin is none or result.paths.is_empty() {
+    search.is_exhausted(graph, question, result.shown)
+  }
 
   var selection = if question.join_first { join_first(graph, question) } else { Selection {} }
   if selection.cut_short(graph, cutoff) is some(shorter) {
@@ -81,8 +84,19 @@ fn join(graph: Graph, question: Question) -> Selection {
 
 // What comes before the first path that falls below the cutoff and isn't free, if there is one.
 fn Selection.cut_short(self, graph: Graph, cutoff: Cutoff) -> Selection? {
+  claim if result is some(shorter) {
+    cutoff.margin is not none
+      and 0 < shorter.paths.size < @paths.size
+      and shorter.paths.is_prefix_of(@paths)
+      and shorter.budget_needed == @budget_needed
+      and shorter.shown.size <= @shown.size
+  }
+
   var kept = Selection { budget_needed: @budget_needed }
-  for path in @paths {
+  for at, path in @paths {
+    invariant kept.paths == @paths[..at] and kept.budget_needed == @budget_needed
+
+    proof pigeonhole(kept.shown.keys(), node => node, @shown.keys())
     is_free = path.all(node => kept.shown.has(node))
     if not is_free and kept.is_too_weak(graph, cutoff, path) { return kept }
     kept.add(graph, path)

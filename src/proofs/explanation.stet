@@ -19,3 +19,38 @@ proof fn nothing_more_fits(graph: Graph, question: Question, shown: Set<Node>, n
     search.no_path_fits(graph, question, shown, numbers)
   }
 }
+
+proof fn no_gap_is_missed(
+  graph: Graph,
+  question: Question,
+  shown: Set<Node>,
+  names: [Text],
+  found: [Gap],
+) {
+  require question.is_about(graph),
+    every name in question.asked { question.query.has(graph.number(name)) }
+  require every name: Text { names.has(name) == graph.is_among(name, shown) }
+  require every a in question.query {
+    every b in question.query {
+      a == b
+        or gaps.is_covered(graph, shown, found, a, b)
+        or gaps.is_covered(graph, shown, found, b, a)
+    }
+  }
+
+  claim has_every_gap(graph, question, names, found)
+
+  walks.joining_goes_both_ways(graph, graph.names_in(shown), names)
+  prove every a in question.asked {
+    every b in question.asked {
+      if a != b and not walks.are_joined(graph, a, b, names) {
+        found.any(gap => gap.is_between(a, b))
+      }
+    }
+  } by {
+    (from, to) = (graph.number(a), graph.number(b))
+    prove question.query.has(from) and question.query.has(to)
+    prove graph.names.key_at(from) == a and graph.names.key_at(to) == b
+    prove not groups.joins(graph, shown, from, to) and not groups.joins(graph, shown, to, from)
+  }
+}
