@@ -8,7 +8,7 @@ import ./src/explanation
 import ./src/gaps
 import ./src/question { Question }
 import ./src/walks { are_joined, can_be_whole, could_be_added, is_query_path, is_whole }
-import ./src/weighted
+import ./src/weighted { Node }
 
 pub type Edge = weighted.Edge
 pub type Graph = weighted.Graph
@@ -84,6 +84,14 @@ pub fn explain(
       if is_query_path(graph, path, query, excluded) {
         not could_be_added(path, result.nodes, budget)
       }
+    }
+  }
+
+  // A path is only below the cutoff if it's free, or it joins two query nodes for a whole answer.
+  claim if succeeds {
+    Cutoff.of(cutoff) is some(limit) and any paths: List<List<Node>> {
+      paths == explanation.numbered(graph, result.paths)
+        and limit.is_met(graph, paths, join_first and result.budget_needed is none)
     }
   }
 

@@ -40,6 +40,7 @@ pub fn answer(graph: Graph, question: Question, cutoff: Cutoff) -> Explanation {
   }
 
   claim has_every_gap(graph, question, result.nodes, result.gaps)
+  claim numbered(graph, result.paths) == select(graph, question, cutoff).paths
 
   chosen = select(graph, question, cutoff)
   nodes = names_of(graph, chosen.shown)
@@ -113,4 +114,8 @@ pub spec fn has_every_gap(graph: Graph, question: Question, shown: [Text], found
       a == b or walks.are_joined(graph, a, b, shown) or found.any(gap => gap.is_between(a, b))
     }
   }
+}
+
+pub spec fn numbered(graph: Graph, paths: [Connection]) -> [[Node]] {
+  paths.map(path => path.nodes.map(name => graph.number(name)))
 }

@@ -7,7 +7,7 @@
 
 part proofs/joins
 
-import ./groups { Groups, groups_within }
+import ./groups { Groups, groups_within, joins }
 import ./guide { GroupGuide, rough_unit }
 import ./question { Question }
 import ./search { can_add, count_new, in_query_order, score }
@@ -44,11 +44,13 @@ type Search {
 // nodes to the later.
 pub fn best_join(graph: Graph, question: Question, shown: Set<Node>) -> List<Node>? {
   claim if result is some(path) { can_add(question, shown, path) and graph.has_path(path) }
+  claim if result is some(path) { not joins(graph, shown, path[0], path[path.size - 1]) }
 
   groups = groups_within(graph, shown, question.query)
   if question.query.all(node => groups[node] == groups[question.query[0]]) { return none }
 
   guide = GroupGuide.new(graph, question, shown, groups)
+  spec labels = groups
   var search = Search { graph, question, shown, groups, guide }
   for at, node in question.query {
     invariant search.is_sound()
@@ -69,6 +71,10 @@ pub fn best_join(graph: Graph, question: Question, shown: Set<Node>) -> List<Nod
   prove identical(search.graph, graph)
     and identical(search.question, question)
     and identical(search.shown, shown)
+    and identical(search.groups, labels)
+  prove question.query.has(path[0]) and question.query.has(path[path.size - 1])
+  prove not joins(graph, shown, path[0], path[path.size - 1])
+    and not joins(graph, shown, path[path.size - 1], path[0])
   prove can_add(question, shown, path) and graph.has_path(path)
   prove can_add(question, shown, path.reversed()) and graph.has_path(path.reversed())
   in_query_order(question, path)
@@ -127,6 +133,7 @@ fn Search.assess(self, trail: Trail) -> Candidate? {
 fn Search.nodes_of(self, trail: Trail) -> List<Node> {
   proved require @is_sound(), @is_finished(trail)
   claim can_add(@question, @shown, result) and @graph.has_path(result)
+  claim @groups.get(result[0]) != @groups.get(result[result.size - 1])
 
   var nodes: List<Node> = [trail.node], previous = trail.previous
   while previous is some(position) {
@@ -141,6 +148,7 @@ fn Search.nodes_of(self, trail: Trail) -> List<Node> {
     } else {
       nodes.size >= 2
         and @question.asks_about(nodes[nodes.size - 1])
+        and @groups.get(nodes[nodes.size - 1]) == trail.group
         and count_new(@shown, nodes) == trail.new_nodes
     }
 

@@ -1,6 +1,6 @@
 // Chooses paths one after another, until no more fit the budget or one falls below the cutoff.
 
-import ./cutoff { Cutoff }
+import ./cutoff { Cutoff, is_free, is_joining }
 import ./guide { Guide }
 import ./joins { best_join }
 import ./question { Question }
@@ -32,6 +32,8 @@ pub fn select(graph: Graph, question: Question, cutoff: Cutoff) -> Selection {
     search.is_exhausted(graph, question, result.shown)
   }
 
+  claim cutoff.is_met(graph, result.paths, question.join_first and result.budget_needed is none)
+
   var selection = if question.join_first { join_first(graph, question) } else { Selection {} }
   if selection.cut_short(graph, cutoff) is some(shorter) {
     // The spending stops here either way, but a whole answer can't do without its joining paths.
@@ -41,6 +43,8 @@ pub fn select(graph: Graph, question: Question, cutoff: Cutoff) -> Selection {
   spec joined = selection
   guide = Guide.new(graph, question)
   while search.best_path(graph, question, guide, selection.shown) is some(path) {
+    invariant selection.knows_strongest(graph) and cutoff.is_met(graph, selection.paths, false)
+
     if selection.is_too_weak(graph, cutoff, path) { break }
     selection.choose(graph, question, path)
   }
@@ -53,6 +57,7 @@ pub fn select(graph: Graph, question: Question, cutoff: Cutoff) -> Selection {
 fn join_first(graph: Graph, question: Question) -> Selection {
   proved require question.is_about(graph), question.join_first
   claim result.obeys(graph, question) and result.has_joined(graph, question)
+  claim result.knows_strongest(graph) and only_joins(graph, result.paths)
 
   joined = join(graph, question)
   connected = whole.connected_groups(graph, question)
@@ -73,9 +78,13 @@ fn join_first(graph: Graph, question: Question) -> Selection {
 // Chooses paths between query nodes that aren't joined yet, until no more fit.
 fn join(graph: Graph, question: Question) -> Selection {
   claim result.obeys(graph, question) and result.budget_needed is none
+  claim result.knows_strongest(graph) and only_joins(graph, result.paths)
 
   var selection = Selection {}
   while best_join(graph, question, selection.shown) is some(path) {
+    invariant selection.knows_strongest(graph) and only_joins(graph, selection.paths)
+
+    prove is_joining(graph, selection.paths, path)
     selection.choose(graph, question, path)
   }
 
@@ -92,13 +101,16 @@ fn Selection.cut_short(self, graph: Graph, cutoff: Cutoff) -> Selection? {
       and shorter.shown.size <= @shown.size
   }
 
+  claim cutoff.is_met(graph, if result is some(shorter) { shorter.paths } else { @paths }, false)
+
   var kept = Selection { budget_needed: @budget_needed }
   for at, path in @paths {
     invariant kept.paths == @paths[..at] and kept.budget_needed == @budget_needed
+    invariant kept.knows_strongest(graph) and cutoff.is_met(graph, kept.paths, false)
 
     proof pigeonhole(kept.shown.keys(), node => node, @shown.keys())
-    is_free = path.all(node => kept.shown.has(node))
-    if not is_free and kept.is_too_weak(graph, cutoff, path) { return kept }
+    brings_node = path.any(node => not kept.shown.has(node))
+    if brings_node and kept.is_too_weak(graph, cutoff, path) { return kept }
     kept.add(graph, path)
   }
 
@@ -107,27 +119,42 @@ fn Selection.cut_short(self, graph: Graph, cutoff: Cutoff) -> Selection? {
 
 // Whether a path would fall below the cutoff, if it came next.
 fn Selection.is_too_weak(self, graph: Graph, cutoff: Cutoff, path: [Node]) -> Bool {
+  proved require @knows_strongest(graph)
+  claim result or cutoff.is_reached(graph, @paths, path)
+  claim if result { cutoff.margin is not none and not @paths.is_empty() }
+
   @least_cost is some(least) and cutoff.rejects(graph.cost(path), least)
 }
 
 // Adds a path, and then the direct links that it makes free.
 fn Selection.choose(edit self, graph: Graph, question: Question, path: [Node]) {
-  proved require @obeys(graph, question)
+  proved require @obeys(graph, question), @knows_strongest(graph)
   proved require search.can_add(question, @shown, path), graph.has_path(path)
-  claim @obeys(graph, question) and @extends(old self)
+  claim @obeys(graph, question) and @extends(old self) and @knows_strongest(graph)
+  claim is_one_round_on(@paths, old @paths, path)
 
   new_nodes = path.filter(node => not @shown.has(node))
   @add(graph, path)
   links = direct_links(graph, question, @shown)
   for link in links {
-    invariant every other in links { search.count_new(@shown, other) == 0 }
+    invariant every other in links {
+      every node in other { @shown.has(node) }
+    }
+
+    invariant @knows_strongest(graph) and is_one_round_on(@paths, old @paths, path)
 
     // A link with no new end was listed in an earlier round.
-    if link != path and link.any(node => new_nodes.has(node)) { @add(graph, link) }
+    if link != path and link.any(node => new_nodes.has(node)) {
+      prove search.count_new(@shown, link) == 0
+      prove is_free(@paths, link)
+      @add(graph, link)
+    }
   }
 }
 
 fn Selection.add(edit self, graph: Graph, path: [Node]) {
+  proved require @knows_strongest(graph)
+  claim @knows_strongest(graph)
   claim @shown.size <= old @shown.size + search.count_new(old @shown, path)
   claim every node in old @shown { @shown.has(node) }
   claim @paths == old @paths + [path]
@@ -166,4 +193,24 @@ pub spec fn Selection.has_joined(self, graph: Graph, question: Question) -> Bool
 
 spec fn Selection.extends(self, earlier: Selection) -> Bool {
   @budget_needed == earlier.budget_needed and every node in earlier.shown { @shown.has(node) }
+}
+
+spec fn Selection.knows_strongest(self, graph: Graph) -> Bool {
+  every path in @paths {
+    if graph.cost(path) returns cost { @least_cost is some(least) and least <= cost }
+  }
+}
+
+// Whether `later` goes on from `earlier` with this path, and then only with free ones.
+spec fn is_one_round_on(later: [List<Node>], earlier: [List<Node>], path: [Node]) -> Bool {
+  later.size > earlier.size
+    and later[..earlier.size] == earlier
+    and later[earlier.size] == path
+    and every at in earlier.size + 1..later.size { is_free(later[..at], later[at]) }
+}
+
+spec fn only_joins(graph: Graph, paths: [List<Node>]) -> Bool {
+  every at, path in paths {
+    is_free(paths[..at], path) or is_joining(graph, paths[..at], path)
+  }
 }
