@@ -1,6 +1,9 @@
 // What must never happen to a caller, proved from the claims of `Graph.new` and `explain`.
 
 import ./connect { Edge, Graph, explain }
+import ./src/cutoff { Cutoff }
+import ./src/explanation
+import ./src/question { Question }
 import ./src/walks { Walk, are_joined, can_be_whole, fit_in, is_query_path, is_whole }
 
 // No listed path takes a step that the caller didn't supply.
@@ -93,5 +96,31 @@ pub proof fn the_budget_needed_is_exact(
       and first.budget_needed is some(needed)
       and explain(graph, query, next_budget, excluded, true, next_cutoff) returns second {
     is_whole(graph, second.nodes, query, excluded) == (next_budget >= needed)
+  }
+}
+
+// An answer's paths are the first of those that it would have without its cutoff.
+pub proof fn a_cutoff_only_shortens(
+  graph: Graph,
+  query: [Text],
+  budget: Int,
+  excluded: [Text],
+  join_first: Bool,
+  cutoff: F64,
+) {
+  claim if explain(graph, query, budget, excluded, join_first, cutoff) returns cut
+      and explain(graph, query, budget, excluded, join_first, 0.0) returns full {
+    cut.paths.size <= full.paths.size
+      and every at, path in cut.paths { identical(path, full.paths[at]) }
+  }
+
+  if explain(graph, query, budget, excluded, join_first, cutoff) returns cut
+      and explain(graph, query, budget, excluded, join_first, 0.0) returns full
+      and Question.new(graph, query, budget, excluded, join_first) returns question
+      and Cutoff.of(cutoff) returns some(limit)
+      and Cutoff.of(0.0) returns some(no_limit) {
+    prove identical(cut, explanation.answer(graph, question, limit))
+    prove identical(full, explanation.answer(graph, question, no_limit))
+    explanation.a_cutoff_only_shortens(graph, question, limit, no_limit)
   }
 }

@@ -1,5 +1,7 @@
 // Chooses paths one after another, until no more fit the budget or one falls below the cutoff.
 
+part proofs/selection
+
 import ./cutoff { Cutoff, is_free, is_joining }
 import ./guide { Guide }
 import ./joins { best_join }
@@ -33,8 +35,12 @@ pub fn select(graph: Graph, question: Question, cutoff: Cutoff) -> Selection {
   }
 
   claim cutoff.is_met(graph, result.paths, question.join_first and result.budget_needed is none)
+  claim is_on_the_way(graph, question, result.paths)
+  claim if cutoff.margin is none { is_the_end(graph, question, result.paths) }
 
   var selection = if question.join_first { join_first(graph, question) } else { Selection {} }
+  spec var rounds = Rounds { count: 0 }
+  prove identical(after(graph, question, rounds.count), some(selection))
   if selection.cut_short(graph, cutoff) is some(shorter) {
     // The spending stops here either way, but a whole answer can't do without its joining paths.
     return if selection.budget_needed is none { selection } else { shorter }
@@ -44,9 +50,11 @@ pub fn select(graph: Graph, question: Question, cutoff: Cutoff) -> Selection {
   guide = Guide.new(graph, question)
   while search.best_path(graph, question, guide, selection.shown) is some(path) {
     invariant selection.knows_strongest(graph) and cutoff.is_met(graph, selection.paths, false)
+    invariant rounds.count >= 0 and identical(after(graph, question, rounds.count), some(selection))
 
     if selection.is_too_weak(graph, cutoff, path) { break }
     selection.choose(graph, question, path)
+    spec rounds = Rounds { count: rounds.count + 1 }
   }
 
   proof whole.more_nodes_stay_whole(graph, question, joined.shown, selection.shown)
@@ -128,9 +136,10 @@ fn Selection.is_too_weak(self, graph: Graph, cutoff: Cutoff, path: [Node]) -> Bo
 
 // Adds a path, and then the direct links that it makes free.
 fn Selection.choose(edit self, graph: Graph, question: Question, path: [Node]) {
-  proved require @obeys(graph, question), @knows_strongest(graph)
+  proved require @obeys(graph, question)
   proved require search.can_add(question, @shown, path), graph.has_path(path)
-  claim @obeys(graph, question) and @extends(old self) and @knows_strongest(graph)
+  claim @obeys(graph, question) and @extends(old self)
+  claim if (old self).knows_strongest(graph) { @knows_strongest(graph) }
   claim is_one_round_on(@paths, old @paths, path)
 
   new_nodes = path.filter(node => not @shown.has(node))
@@ -141,7 +150,8 @@ fn Selection.choose(edit self, graph: Graph, question: Question, path: [Node]) {
       every node in other { @shown.has(node) }
     }
 
-    invariant @knows_strongest(graph) and is_one_round_on(@paths, old @paths, path)
+    invariant if (old self).knows_strongest(graph) { @knows_strongest(graph) }
+    invariant is_one_round_on(@paths, old @paths, path)
 
     // A link with no new end was listed in an earlier round.
     if link != path and link.any(node => new_nodes.has(node)) {
@@ -153,8 +163,7 @@ fn Selection.choose(edit self, graph: Graph, question: Question, path: [Node]) {
 }
 
 fn Selection.add(edit self, graph: Graph, path: [Node]) {
-  proved require @knows_strongest(graph)
-  claim @knows_strongest(graph)
+  claim if (old self).knows_strongest(graph) { @knows_strongest(graph) }
   claim @shown.size <= old @shown.size + search.count_new(old @shown, path)
   claim every node in old @shown { @shown.has(node) }
   claim @paths == old @paths + [path]

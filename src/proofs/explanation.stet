@@ -54,3 +54,23 @@ proof fn no_gap_is_missed(
     prove not groups.joins(graph, shown, from, to) and not groups.joins(graph, shown, to, from)
   }
 }
+
+pub proof fn a_cutoff_only_shortens(
+  graph: Graph,
+  question: Question,
+  cutoff: Cutoff,
+  no_cutoff: Cutoff,
+) {
+  require question.is_about(graph), no_cutoff.margin is none
+  require every name in question.asked { question.query.has(graph.number(name)) }
+  claim if answer(graph, question, cutoff) returns cut
+      and answer(graph, question, no_cutoff) returns full {
+    cut.paths.size <= full.paths.size
+      and every at, path in cut.paths { identical(path, full.paths[at]) }
+  }
+
+  if select(graph, question, cutoff) returns cut
+      and select(graph, question, no_cutoff) returns full {
+    selection.the_way_leads_to_the_end(graph, question, cut.paths, full.paths)
+  }
+}
