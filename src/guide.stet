@@ -138,8 +138,7 @@ fn guide_to(
   claim has_spread(graph, result.exits, is_open, most, [])
 
   var exits = List.filled(graph.names.size, Exits {}), queue = Heap<Visit>()
-  for at, start in starts {
-    invariant every done in starts[..at] { has_started(exits, done) }
+  for start in starts {
     invariant every node, held in exits {
       held.second is none
         and (held.first is none

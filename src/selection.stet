@@ -40,7 +40,6 @@ pub fn select(graph: Graph, question: Question, cutoff: Cutoff) -> Selection {
 
   var selection = if question.join_first { join_first(graph, question) } else { Selection {} }
   spec var rounds = Rounds { count: 0 }
-  prove identical(after(graph, question, rounds.count), some(selection))
   if selection.cut_short(graph, cutoff) is some(shorter) {
     // The spending stops here either way, but a whole answer can't do without its joining paths.
     return if selection.budget_needed is none { selection } else { shorter }
@@ -49,6 +48,7 @@ pub fn select(graph: Graph, question: Question, cutoff: Cutoff) -> Selection {
   spec joined = selection
   guide = Guide.new(graph, question)
   while search.best_path(graph, question, guide, selection.shown) is some(path) {
+    // Every path so far has met the cutoff, and was chosen just as it would be without one.
     invariant selection.knows_strongest(graph) and cutoff.is_met(graph, selection.paths, false)
     invariant rounds.count >= 0 and identical(after(graph, question, rounds.count), some(selection))
 
@@ -90,8 +90,6 @@ fn join(graph: Graph, question: Question) -> Selection {
 
   var selection = Selection {}
   while best_join(graph, question, selection.shown) is some(path) {
-    invariant selection.knows_strongest(graph) and only_joins(graph, selection.paths)
-
     prove is_joining(graph, selection.paths, path)
     selection.choose(graph, question, path)
   }
@@ -150,12 +148,8 @@ fn Selection.choose(edit self, graph: Graph, question: Question, path: [Node]) {
       every node in other { @shown.has(node) }
     }
 
-    invariant if (old self).knows_strongest(graph) { @knows_strongest(graph) }
-    invariant is_one_round_on(@paths, old @paths, path)
-
     // A link with no new end was listed in an earlier round.
     if link != path and link.any(node => new_nodes.has(node)) {
-      prove search.count_new(@shown, link) == 0
       prove is_free(@paths, link)
       @add(graph, link)
     }

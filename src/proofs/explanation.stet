@@ -50,7 +50,6 @@ proof fn no_gap_is_missed(
   } by {
     (from, to) = (graph.number(a), graph.number(b))
     prove question.query.has(from) and question.query.has(to)
-    prove graph.names.key_at(from) == a and graph.names.key_at(to) == b
     prove not groups.joins(graph, shown, from, to) and not groups.joins(graph, shown, to, from)
   }
 }

@@ -3,6 +3,8 @@
 
 part of selection
 
+// Only the proof calls these functions, which take the steps of `select` one round at a time.
+
 spec data Rounds { count: Int }
 
 fn opening(graph: Graph, question: Question) -> Selection? {
@@ -90,8 +92,10 @@ pub proof fn the_way_leads_to_the_end(
     }
   } by {
     if way.count <= end.count {
+      // The last round has all of an earlier one's paths.
       rounds_only_add(graph, question, way.count, end.count)
     } else {
+      // No round comes after one that found no path.
       rounds_only_add(graph, question, end.count + 1, way.count)
     }
   }

@@ -54,8 +54,6 @@ proof fn same_groups_are_whole(
   } by {
     (from, to) = (graph.number(a), graph.number(b))
     prove question.query.has(from) and question.query.has(to)
-    prove graph.names.key_at(from) == a and graph.names.key_at(to) == b
-    prove connected.get(from) == connected.get(to)
     prove joins(graph, nodes, from, to)
   }
 }
