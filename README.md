@@ -37,9 +37,9 @@ That prints `Ada - Engine - Charles: 1.5`. The 3 is the budget: the most nodes t
 |-|-|
 | `:unconnected` | No path joins them, unless it has an excluded node |
 | `:too_long(n)` | Their shortest path has n nodes, which is more than the budget |
-| `:crowded_out` | A path would fit, but other query nodes' paths took the room. Ask about that pair alone, raise the budget, or join first. This only happens with three or more query nodes |
+| `:crowded_out` | A path would fit, but other query nodes' paths took the room, or a cutoff stopped the spending first. Ask about that pair alone, raise the budget, lower the cutoff, or join first. This only happens with three or more query nodes |
 
-`Graph.new` fails with a `GraphError` if a weight isn't finite and above 0, a node's total weight overflows, or there are more than 2^30 nodes or edges. `explain` fails with a `QuestionError` if a query node is unknown or excluded, there are fewer than two different ones, or the budget is negative. With `join_first`, a question that's otherwise valid fails if it has more than eight different query nodes.
+`Graph.new` fails with a `GraphError` if a weight isn't finite and above 0, a node's total weight overflows, or there are more than 2^30 nodes or edges. `explain` fails with a `QuestionError` if a query node is unknown or excluded, there are fewer than two different ones, or the budget is negative. With `join_first`, a question that's otherwise valid fails if it has more than eight different query nodes. A question with none of those faults fails with `:bad_cutoff` if its cutoff is below 0, above 1 or not a number.
 
 ## How paths are chosen
 Edges have no direction, and a greater weight means a closer relationship. A path's **strength** is the product of its edges' weights, divided by the total weight at each node that it passes through. So with equal weights, a node with 2 edges passes on a half, and a hub with 1,000 passes on a thousandth.
@@ -64,6 +64,20 @@ Two query nodes are **connected** if some path between them avoids the excluded 
 
 If no whole answer fits, step 1's paths stand, and `budget_needed` says what budget it would take.
 
+## A cutoff
+The budget is spent however little is left to say. To stop sooner, pass a `cutoff` from 0 to 1. The default is 0, which changes nothing.
+
+```stet
+answer = connect.explain(graph, ["Ada", "Charles"], 20, cutoff: 0.25)
+```
+
+That leaves out the path through London, whose strength of 0.33 is less than a quarter of 1.5. Paths come in the usual order, and spending stops at the first whose strength is less than the cutoff times that of the strongest listed before it. That path is left out, and so are all later ones, even if they're stronger. This compares strengths, and not strengths per new node.
+
+- The first path is always kept, and so is one that's exactly at the cutoff.
+- A direct edge between query nodes that are already shown costs no node, so it's listed however weak it is.
+- A cutoff can leave two query nodes apart. Their gap is `:crowded_out` if a path between them fits the budget, even though some of the budget is unspent.
+- **With `join_first`, you still get a whole answer whenever one fits.** Its joining paths are all kept, and if one of them is below the cutoff, nothing more is spent after them. If no whole answer fits, the cutoff applies to the joining paths as to any others.
+
 ## Speed
 Build a `Graph` once, and ask it many questions. These times are from bench/main.stet, on graphs with hubs, for two query nodes and a budget of 20.
 
@@ -72,7 +86,7 @@ Build a `Graph` once, and ask it many questions. These times are from bench/main
 | 100,000 | 40 ms | 10 ms |
 | 5,000,000 | 4 s | 1.5 s, or 4 s between two leaves of one hub |
 
-Each question passes over all of the graph that its nodes reach, and again for each query node that begins a gap. A path that's hard to find costs a few more passes.
+Each question passes over all of the graph that its nodes reach, and again for each query node that begins a gap. A path that's hard to find costs a few more passes. A cutoff ends the search where it stops the spending, but doesn't shorten the work of joining first.
 
 The search is exact. Its time is polynomial in the budget, but can grow steeply. The slowest shape that's known is a long, narrow one: on the benchmark's row, a budget of 50 takes 15 ms, 100 takes 0.2 s, and 200 takes 4 s. So limit the budget or the CPU time if strangers ask the questions.
 
@@ -81,17 +95,23 @@ Joining first costs a few more passes for each joining path. If those paths aren
 ## What's proved
 `Graph.new` refuses a weight exactly when it isn't finite and above 0. A graph that it builds has just the nodes that were named, and links two different nodes exactly when an edge between them was supplied. `explain` refuses a question for the reasons listed above, and for no other.
 
-For every answer that `explain` returns, with or without `join_first`:
+For every answer that `explain` returns, with or without `join_first` or a cutoff:
 - It has no more nodes than the budget, and none twice.
 - Its nodes are exactly those on its listed paths.
 - Each path runs between two different query nodes, follows supplied edges, and visits no node twice.
 - No excluded node is among its nodes, paths or edges.
-- No path between query nodes that avoids the excluded ones could bring a new node and still fit. So the answer is only empty if no path fits at all, and a question about two nodes always gets them joined if one does.
+- It's only empty if no path fits at all. Without a cutoff, no path between query nodes that avoids the excluded ones could bring a new node and still fit.
 - Its edges join exactly the pairs of its nodes that the graph links.
 - Two different query nodes have a gap exactly when the subgraph doesn't join them.
 - Each gap's reason is true of the paths that avoid the excluded nodes. `:unconnected` means that there's none, `:too_long(n)` that the shortest has exactly n nodes and that's over the budget, and `:crowded_out` that one fits the budget.
 
-With `join_first`:
+Without `join_first`, a question about two nodes always gets them joined if a path fits, whatever the cutoff.
+
+With a cutoff:
+- The paths are the first of those that a cutoff of 0 gives, in the same order and with the same strengths.
+- No path is below the cutoff, next to any path before it, unless it brings no new node, or the answer is a whole one from `join_first` and the earlier paths' subgraph left that path's ends apart. "Below" is judged by the package's own logarithms of the strengths and the cutoff. That those are right is only tested.
+
+With `join_first`, whatever the cutoff:
 - If any subgraph within the budget is whole and has no excluded node, the answer is whole, and has no `budget_needed`.
 - Otherwise it has one. Asking again with that budget or more gets a whole answer, and asking with less doesn't.
 
@@ -99,17 +119,18 @@ Those two rest partly on checks. It's proved outright that no whole subgraph is 
 
 The claims are on `explain` in connect.stet, on `Graph.new` in src/weighted.stet, and in proved.stet.
 
-**Where the proofs stop.** They're about calls that return. It isn't proved that a call ends or that it never panics, and they say nothing about weights or strengths in an answer. They take the claims of Stet's `graph` library as given.
+**Where the proofs stop.** They're about calls that return. It isn't proved that a call ends or that it never panics, and they don't say that an answer's weights or strengths are right. They take the claims of Stet's `graph` library as given.
 
 ## What's only tested
 - Each path is the best choice at its turn and step, with hubs discounted. Joining goes on while a joining path fits, starts over only if it fell short, and then takes the strongest of the smallest sets.
 - Strengths and the edges' weights are right.
+- A cutoff stops the spending no sooner than it should, and nothing follows the joining paths if one of them is below it.
 - A direct edge between query nodes is listed as a path as soon as both are shown.
 - Nodes, paths and gaps are in the right order and direction, and no path, edge or gap is listed twice.
 - An error names the right problem, and `Graph.new` accepts a graph whose totals don't overflow. The limit of 2^30 isn't tested.
 - The search doesn't blow up. Graphs of six shapes have to be answered within a limit on steps (tests/speed.tests), and eight query nodes on 100,000 edges within a limit on time (test/eight_nodes.stet).
 
-The first four are compared with a model that lists every path (tests/model.tests). It judges thousands of small graphs, and hundreds of larger ones with paths that reach 40 nodes or answers that reach 25 paths. Their weights are powers of two, fractions, a few parts in 10^9 apart, or hundreds of orders of magnitude apart. For joining first, it also lists every smallest set, and judges thousands of questions with up to eight query nodes, about a hundred of which start over. Separate cases compare two paths of 1,000, 20,000 and a million nodes (test/long_paths.stet).
+The first five are compared with a model that lists every path (tests/model.tests). It judges thousands of small graphs, and hundreds of larger ones with paths that reach 40 nodes or answers that reach 25 paths. Their weights are powers of two, fractions, a few parts in 10^9 apart, or hundreds of orders of magnitude apart. For joining first, it also lists every smallest set, and judges thousands of questions with up to eight query nodes, about a hundred of which start over. Thousands of questions are asked again with cutoffs that are exactly at their paths' strengths, and just above them. Separate cases compare two paths of 1,000, 20,000 and a million nodes (test/long_paths.stet), and try a cutoff on paths of a million (test/long_cutoff.stet).
 
 ## What's checked at run time
 Indexes and arithmetic that aren't proved safe are checked, and so is the rule that no step of a path has a negative cost. So are the smallest set and the result of starting over, as described above. A failed check panics.

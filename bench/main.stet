@@ -66,13 +66,20 @@ fn fan(node_count: Int) -> List<Edge> {
   edges
 }
 
-fn time(title: Str, edges: [Edge], query: [Int], budgets: [Int], join_first: Bool = false) {
+fn time(
+  title: Str,
+  edges: [Edge],
+  query: [Int],
+  budgets: [Int],
+  join_first: Bool = false,
+  cutoff: F64 = 0.0,
+) {
   building = Clock.monotonic()
   graph = Graph.new(edges)
   Console.print("{title}: {edges.size} edges, built in {Clock.monotonic() - building}")
   for budget in budgets {
     asking = Clock.monotonic()
-    answer = connect.explain(graph, query.map(node => "{node}"), budget, join_first: join_first)
+    answer = connect.explain(graph, query.map(node => "{node}"), budget, [], join_first, cutoff)
     Console.print(
       "  budget {budget}: {answer.nodes.size} nodes, {answer.paths.size} paths and {answer.gaps.size} gaps in {Clock.monotonic() - asking}"
     )
@@ -96,6 +103,7 @@ fn main() {
   time("joining on a fan", fan(12_500), List.filled_by(8, node => node), [9], join_first: true)
   large = knowledge_base(1_000_000)
   time("knowledge base", large, [999_998, 999_999], [5, 20, 100])
+  time("with a cutoff", large, [999_998, 999_999], [1_000_000], cutoff: 0.1)
   time("two leaves of one hub", large + [edge(-1, 0, 1), edge(-2, 0, 1)], [-1, -2], [20])
   time("five query nodes", large, [500, 5_000, 50_000, 500_000, 999_999], [30])
   time("joining five", large, [500, 5_000, 50_000, 500_000, 999_999], [30], join_first: true)

@@ -15,7 +15,8 @@ pub type Reason =
   | unconnected
   // Their shortest path has this many nodes, counting its ends, which is more than the budget.
   | too_long(Int)
-  // A path between them fits the budget, but other query nodes' paths took the room.
+  // A path between them fits the budget, but other query nodes' paths took the room, or the cutoff
+  // stopped the spending first.
   | crowded_out
 
 Gap is Shown {
