@@ -100,12 +100,10 @@ For every answer that `explain` returns, with or without `join_first` or a cutof
 - Its nodes are exactly those on its listed paths.
 - Each path runs between two different query nodes, follows supplied edges, and visits no node twice.
 - No excluded node is among its nodes, paths or edges.
-- It's only empty if no path fits at all. Without a cutoff, no path between query nodes that avoids the excluded ones could bring a new node and still fit.
+- It's only empty if no path fits at all, and a question about two nodes always gets them joined if one does. Without a cutoff, no path between query nodes that avoids the excluded ones could bring a new node and still fit.
 - Its edges join exactly the pairs of its nodes that the graph links.
 - Two different query nodes have a gap exactly when the subgraph doesn't join them.
 - Each gap's reason is true of the paths that avoid the excluded nodes. `:unconnected` means that there's none, `:too_long(n)` that the shortest has exactly n nodes and that's over the budget, and `:crowded_out` that one fits the budget.
-
-Without `join_first`, a question about two nodes always gets them joined if a path fits, whatever the cutoff.
 
 With a cutoff:
 - The paths are the first of those that a cutoff of 0 gives, in the same order and with the same strengths.

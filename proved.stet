@@ -12,10 +12,11 @@ pub proof fn no_step_is_invented(
   query: [Text],
   budget: Int,
   excluded: [Text],
+  join_first: Bool,
   cutoff: F64,
 ) {
   claim if Graph.new(edges) returns graph
-      and explain(graph, query, budget, excluded, cutoff: cutoff) returns answer {
+      and explain(graph, query, budget, excluded, join_first, cutoff) returns answer {
     every path in answer.paths {
       every at in 1..path.nodes.size {
         edges.any(edge => edge.joins(path.nodes[at - 1], path.nodes[at]))
@@ -30,12 +31,13 @@ pub proof fn something_is_shown(
   query: [Text],
   budget: Int,
   excluded: [Text],
+  join_first: Bool,
   cutoff: F64,
   a: Text,
   b: Text,
 ) {
   require query.has(a), query.has(b), a != b, fit_in(budget, graph, a, b, excluded)
-  claim if explain(graph, query, budget, excluded, cutoff: cutoff) returns answer {
+  claim if explain(graph, query, budget, excluded, join_first, cutoff) returns answer {
     not answer.paths.is_empty()
   }
 
@@ -49,15 +51,16 @@ pub proof fn a_pair_is_never_crowded_out(
   b: Text,
   budget: Int,
   excluded: [Text],
+  join_first: Bool,
   cutoff: F64,
 ) {
   require fit_in(budget, graph, a, b, excluded), a != b
-  claim if explain(graph, [a, b], budget, excluded, cutoff: cutoff) returns answer {
+  claim if explain(graph, [a, b], budget, excluded, join_first, cutoff) returns answer {
     answer.gaps.is_empty()
   }
 
-  if explain(graph, [a, b], budget, excluded, cutoff: cutoff) returns answer {
-    something_is_shown(graph, [a, b], budget, excluded, cutoff, a, b)
+  if explain(graph, [a, b], budget, excluded, join_first, cutoff) returns answer {
+    something_is_shown(graph, [a, b], budget, excluded, join_first, cutoff, a, b)
     walk = Walk { nodes: answer.paths[0].nodes }
     prove walk.stays_in(answer.nodes) and (walk.connects(graph, a, b) or walk.connects(graph, b, a))
     walks.joining_goes_both_ways(graph, answer.nodes, answer.nodes)
