@@ -2,6 +2,7 @@
 
 ## Open questions
 - **Should a cutoff drop a weak path that a whole answer needs?** The cutoff's ticket says that no path below the cutoff is listed, but rule 7 says that joining first gives a whole answer if one fits, and the ticket doesn't mention it. They clash on the ticket's Graph One with A, B, C, joining first and a cutoff of 0.5, where only B–z–C (0.5) reaches C. Rule 7 wins, so that gives A–x–B and B–z–C, and stops. If the cutoff should win, rules 7 and 8 have to be limited to questions without one.
+- **Should a crowded-out gap be reworded?** It prints "other paths used up the budget", even where a cutoff stopped the spending with budget to spare. The wording is kept, since it's the same reason, and answers without a cutoff mustn't change.
 
 ## Rules that must always hold
 1. I'm never shown more nodes than my budget.
