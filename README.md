@@ -95,29 +95,32 @@ Joining first costs a few more passes for each joining path. If those paths aren
 ## What's proved
 `Graph.new` refuses a weight exactly when it isn't finite and above 0. A graph that it builds has just the nodes that were named, and links two different nodes exactly when an edge between them was supplied. `explain` refuses a question for the reasons listed above, and for no other.
 
-For every answer that `explain` returns, with or without `join_first` or a cutoff:
+A path through an excluded node doesn't count below. For every answer that `explain` returns, with or without `join_first` or a cutoff:
 - It has no more nodes than the budget, and none twice.
 - Its nodes are exactly those on its listed paths.
-- Each path runs between two different query nodes, follows supplied edges, and visits no node twice.
+- Each listed path runs between two different query nodes, follows supplied edges, and visits no node twice.
 - No excluded node is among its nodes, paths or edges.
-- It's only empty if no path fits at all, and a question about two nodes always gets them joined if one does. Without a cutoff, no path between query nodes that avoids the excluded ones could bring a new node and still fit.
+- It's empty only if no path fits the budget. A question about two nodes gets them joined whenever a path fits.
+- Without a cutoff, it stops only when no path that brings a new node still fits.
 - Its edges join exactly the pairs of its nodes that the graph links.
 - Two different query nodes have a gap exactly when the subgraph doesn't join them.
-- Each gap's reason is true of the paths that avoid the excluded nodes. `:unconnected` means that there's none, `:too_long(n)` that the shortest has exactly n nodes and that's over the budget, and `:crowded_out` that one fits the budget.
+- Each gap's reason is true. `:unconnected` means that there's no path between the two, `:too_long(n)` that the shortest has exactly n nodes and that's over the budget, and `:crowded_out` that one fits the budget.
 
 With a cutoff:
 - The paths are the first of those that a cutoff of 0 gives, in the same order and with the same strengths.
-- No path is below the cutoff, next to any path before it, unless it brings no new node, or the answer is a whole one from `join_first` and the earlier paths' subgraph left that path's ends apart. "Below" is judged by the package's own logarithms of the strengths and the cutoff. That those are right is only tested.
+- No listed path falls below the cutoff, with two exceptions: a path that brings no new node, and a joining path of a whole answer from `join_first`. This is proved of the logarithms that the package compares. That they match the strengths and your cutoff, to one part in 10^9, is only tested.
 
 With `join_first`, whatever the cutoff:
 - If any subgraph within the budget is whole and has no excluded node, the answer is whole, and has no `budget_needed`.
 - Otherwise it has one. Asking again with that budget or more gets a whole answer, and asking with less doesn't.
 
-Those two rest partly on checks. It's proved outright that no whole subgraph is smaller than the smallest trees that were counted. That the chosen set is that small, is whole and has no excluded node, and that starting over through it ends whole, is checked on every call that needs it. Without `join_first`, it's proved that there's no `budget_needed`.
+Those two rest partly on checks. The package works out a number of nodes, and it's proved that no whole answer has fewer. That it then finds a whole answer of that size, with no excluded node, is checked on every call that needs one. So a bug there would cause a panic, and not a wrong answer.
+
+Without `join_first`, there's never a `budget_needed`.
 
 The claims are on `explain` in connect.stet, on `Graph.new` in src/weighted.stet, and in proved.stet.
 
-**Where the proofs stop.** They're about calls that return. It isn't proved that a call ends or that it never panics, and they don't say that an answer's weights or strengths are right. They take the claims of Stet's `graph` library as given.
+**Where the proofs stop.** They're about calls that return. It isn't proved that a call ends, how long it takes, or that it never panics. Nor is it proved that the best paths are chosen, that hubs are discounted, or that an answer's weights and strengths are right. The proofs take the claims of Stet's `graph` library as given.
 
 ## What's only tested
 - Each path is the best choice at its turn and step, with hubs discounted. Joining goes on while a joining path fits, starts over only if it fell short, and then takes the strongest of the smallest sets.
