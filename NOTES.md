@@ -1,8 +1,7 @@
 # Notes
 
 ## Open questions
-- **Should a cutoff drop a weak path that a whole answer needs?** The cutoff's ticket says that no path below the cutoff is listed, but rule 7 says that joining first gives a whole answer if one fits, and the ticket doesn't mention it. They clash on the ticket's Graph One with A, B, C, joining first and a cutoff of 0.5, where only B–z–C (0.5) reaches C. Rule 7 wins, so that gives A–x–B and B–z–C, and stops. If the cutoff should win, rules 7 and 8 have to be limited to questions without one.
-- **Should a crowded-out gap be reworded?** It prints "other paths used up the budget", even where a cutoff stopped the spending with budget to spare. The wording is kept, since it's the same reason, and answers without a cutoff mustn't change.
+None.
 
 ## Rules that must always hold
 1. I'm never shown more nodes than my budget.
@@ -33,7 +32,7 @@ Rules 1 to 5 hold whether or not I ask to join first, and rules 1 to 8 hold with
 - Joining first refuses more than eight different query nodes. Every other error comes before that one, except a bad cutoff.
 - A path *falls below the cutoff* if its strength is less than the cutoff times that of the strongest path listed before it. The first path never does, and nor does one that's exactly at the cutoff.
 - Spending stops at the first path that brings a new node and falls below the cutoff. That path and all later ones are left out. A free direct edge is listed however weak it is, and doesn't stop the spending.
-- If joining first can be whole, all of its joining paths are kept. If one of them falls below the cutoff, nothing more is spent after them. If it can't be whole, the cutoff applies to the joining paths as to any others.
+- A whole answer keeps its joining paths, whatever the cutoff. If one of them falls below the cutoff, nothing more is spent after them. Where no whole answer fits, even by one node, the cutoff applies to the joining paths as to any others.
 - A pair that a cutoff leaves apart is crowded out, if a path between them fits the budget.
 - A cutoff that's below 0, above 1 or not a number is refused. Every other error comes before that one.
 - Names are compared exactly, so case and spacing matter.

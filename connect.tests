@@ -423,3 +423,12 @@ test "a weak free edge among the joining paths doesn't stop the spending" {
   answer = explain(graph, query, 6, join_first: true, cutoff: 0.5)
   expect strengths_of(answer) == "A-x-B (2) A-B (0.01) B-z-C (1.5) A-y-B (1)"
 }
+
+test "one node short of a whole answer, the cutoff still applies to the joining paths" {
+  graph = graph_of("A-x-B=4 B-z-C-p-q-D")
+  whole = explain(graph, ["A", "B", "C", "D"], 8, join_first: true, cutoff: 0.5)
+  expect strengths_of(whole) == "A-x-B (2) B-z-C (0.5) C-p-q-D (0.25)" and whole.gaps.is_empty()
+
+  short = explain(graph, ["A", "B", "C", "D"], 7, join_first: true, cutoff: 0.5)
+  expect strengths_of(short) == "A-x-B (2)" and short.budget_needed == 8
+}
