@@ -432,3 +432,18 @@ test "one node short of a whole answer, the cutoff still applies to the joining 
   short = explain(graph, ["A", "B", "C", "D"], 7, join_first: true, cutoff: 0.5)
   expect strengths_of(short) == "A-x-B (2)" and short.budget_needed == 8
 }
+
+test "a crowded-out gap names both the budget and the cutoff" {
+  graph = graph_of("Ada-Engine-Charles=3 Ada-London-Charles Mary-London")
+  query: List<Text> = ["Ada", "Charles", "Mary"]
+  (budget, cutoff) = each((20, 0.5), (3, 0.0))
+  answer = explain(graph, query, budget, cutoff: cutoff)
+  expect strengths_of(answer) == "Ada-Engine-Charles (1.5)"
+  expect answer.gaps.map(gap => "{gap}") == [
+    "Ada and Mary are connected, but the budget or the cutoff left their path out",
+    "Charles and Mary are connected, but the budget or the cutoff left their path out",
+  ]
+
+  expect "{explain(graph, query, 2, cutoff: cutoff).gaps[0]}"
+    == "Ada and Charles are connected, but it takes 3 nodes to show how"
+}
