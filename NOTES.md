@@ -15,6 +15,7 @@ None.
 9. My answer is never padded with a path that falls below my cutoff. A free direct edge isn't padding, and nor are the joining paths that rule 7 needs.
 10. A cutoff only shortens my answer. Its paths are the first of those that I'd get without it, in the same order.
 11. A cutoff of 0, which is the default, changes nothing.
+12. What a gap tells me in words is true, with or without a cutoff.
 
 Rules 1 to 5 hold whether or not I ask to join first, and rules 1 to 8 hold with any cutoff.
 
