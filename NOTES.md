@@ -35,6 +35,7 @@ Rules 1 to 5 hold whether or not I ask to join first, and rules 1 to 8 hold with
 - Spending stops at the first path that brings a new node and falls below the cutoff. That path and all later ones are left out. A free direct edge is listed however weak it is, and doesn't stop the spending.
 - A whole answer keeps its joining paths, whatever the cutoff. If one of them falls below the cutoff, nothing more is spent after them. Where no whole answer fits, even by one node, the cutoff applies to the joining paths as to any others.
 - A pair that a cutoff leaves apart is crowded out, if a path between them fits the budget.
+- Every crowded-out gap reads "A and B are connected, but the budget or the cutoff left their path out", with or without a cutoff.
 - A cutoff that's below 0, above 1 or not a number is refused. Every other error comes before that one.
 - Names are compared exactly, so case and spacing matter.
 - Edges between the same two nodes add up, whichever way they point, and come back as one edge.

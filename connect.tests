@@ -97,7 +97,8 @@ test "a connection that lost its room to others isn't called too long" {
   answer = explain(graph_of("a-x-b=4 a-y-b=3 b-z-c"), ["a", "b", "c"], 5)
   expect paths_of(answer) == "a-x-b a-y-b"
   expect answer.gaps.map(gap => gap.reason) == [:crowded_out, :crowded_out]
-  expect "{answer.gaps[1]}" == "b and c are connected, but other paths used up the budget"
+  expect "{answer.gaps[1]}"
+    == "b and c are connected, but the budget or the cutoff left their path out"
 }
 
 test "query nodes that are joined by way of a third leave no gap" {

@@ -25,7 +25,8 @@ Gap is Shown {
       :unconnected => "{@from} and {@to} aren't connected"
       :too_long(needed) =>
         "{@from} and {@to} are connected, but it takes {needed} nodes to show how"
-      :crowded_out => "{@from} and {@to} are connected, but other paths used up the budget"
+      :crowded_out =>
+        "{@from} and {@to} are connected, but the budget or the cutoff left their path out"
     }
   }
 }
