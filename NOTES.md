@@ -30,6 +30,7 @@ Rules 1 to 5 hold whether or not I ask to join first, and rules 1 to 8 hold with
 - If those joining paths aren't whole but a whole answer fits, they're discarded and not listed. Joining starts over through a smallest set of nodes that's whole.
 - Of equally small sets, the one with the strongest trees is taken: the product of their edges' weights, divided by the total weight of each node that isn't a query node.
 - The smallest budget for a whole answer is given only when joining first, and only if the answer isn't whole.
+- Finding the smallest set adds at most 3,000 bytes for each node of the graph, even when joining starts over.
 - Joining first refuses more than eight different query nodes. Every other error comes before that one, except a bad cutoff.
 - A path *falls below the cutoff* if its strength is less than the cutoff times that of the strongest path listed before it. The first path never does, and nor does one that's exactly at the cutoff.
 - Spending stops at the first path that brings a new node and falls below the cutoff. That path and all later ones are left out. A free direct edge is listed however weak it is, and doesn't stop the spending.

@@ -90,7 +90,7 @@ Each question passes over all of the graph that its nodes reach, and again for e
 
 The search is exact. Its time is polynomial in the budget, but can grow steeply. The slowest shape that's known is a long, narrow one: on the benchmark's row, a budget of 50 takes 15 ms, 100 takes 0.2 s, and 200 takes 4 s. So limit the budget or the CPU time if strangers ask the questions.
 
-Joining first costs a few more passes for each joining path. If those paths aren't whole, finding the smallest set takes up to 127 more, and 512 bytes for each node of the graph. Eight query nodes on 100,000 edges take 0.2 to 2 s, even when starting over, and about a minute on 5,000,000. Step 3 is the usual search, so it can still be slow once hundreds of nodes are shown. On a grid whose far corners take about 450 nodes to join, a budget of 500 took 0.3 s, 560 took 30 s, and 700 took 3 minutes.
+Joining first costs a few more passes for each joining path. If those paths aren't whole, finding the smallest set takes up to 127 more. It adds about 550 bytes for each node of the graph, and up to 2,700 where nearly every node is in some smallest set, as when many users each link to all the query nodes. Eight query nodes on 100,000 edges take 0.2 to 2 s, even when starting over, and about a minute on 5,000,000. Step 3 is the usual search, so it can still be slow once hundreds of nodes are shown. On a grid whose far corners take about 450 nodes to join, a budget of 500 took 0.3 s, 560 took 30 s, and 700 took 3 minutes.
 
 ## What's proved
 `Graph.new` refuses a weight exactly when it isn't finite and above 0. A graph that it builds has just the nodes that were named, and links two different nodes exactly when an edge between them was supplied. `explain` refuses a question for the reasons listed above, and for no other.

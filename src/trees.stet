@@ -1,14 +1,12 @@
 // Picks the strongest of the smallest trees that join a few query nodes.
 //
-// A smallest tree is made of smaller ones that are smallest too. Few of those are a piece of it, so
-// only they are weighed. Two pieces never overlap, or there would be a smaller tree still.
+// A smallest tree is made of smaller ones that are smallest too. Only those that could be a piece
+// of it are weighed. Two pieces never overlap, or there would be a smaller tree still.
 
+import ./pieces { Piece, PieceCosts, PieceSet }
 import ./question { Question }
 import ./tree_sizes { EdgeCount, Subset, Tree, fewest_edges, forks_of }
-import ./weighted { Graph, Node }
-
-// Stands for the smallest trees that join a node to some of the tips.
-type Piece { subset: Subset, node: Node }
+import ./weighted { Graph, Node, StepCost }
 
 // One way to make a piece out of others. Its cost leaves out the total weight of the piece's own
 // node, which is counted once, by the step that leaves it. So the tips' total weights are counted
@@ -29,63 +27,77 @@ pub fn best_tree(graph: Graph, question: Question, root: Node, tips: [Node]) -> 
   edges = fewest_edges(graph, question, tips)
   trees = Trees { graph, edges, forks: List.filled_by(edges.size, forks_of) }
   whole = Piece { subset: edges.size - 1, node: root }
-  recipes = trees.cheapest_recipes(whole)
+  costs = trees.weigh(trees.pieces_of(whole))
 
   var nodes = Set<Node>(), unvisited: List<Piece> = [whole]
   while unvisited.pop() is some(piece) {
     nodes.add(piece.node)
-    unvisited.extend(recipes[piece].parts)
+    unvisited.extend(trees.cheapest_recipe(piece, costs).parts)
   }
 
   if nodes.size != trees.edges[whole.subset][root] + 1 { panic("the pieces make a smallest tree") }
   nodes
 }
 
-// The cheapest recipe for each piece that could be part of `whole`, with the cost of its parts
-// included. It keeps its own stack, since a tree can be a million nodes deep.
-fn Trees.cheapest_recipes(self, whole: Piece) -> Map<Piece, Recipe> {
-  var cheapest = Map<Piece, Recipe>(), unfinished: List<Piece> = [whole]
-  while unfinished.pop() is some(piece) {
-    if cheapest.has(piece) { continue }
-
-    var recipes = @recipes(piece)
-    missing = recipes.flat_map(recipe => recipe.parts.filter(part => not cheapest.has(part)))
-    if not missing.is_empty() {
-      unfinished.push(piece)
-      unfinished.extend(missing)
-      continue
-    }
-
-    for edit recipe in recipes {
-      for part in recipe.parts { recipe.cost += cheapest[part].cost }
-    }
-
-    cheapest[piece] = recipes.min_by(recipe => recipe.cost) else panic("a piece was made somehow")
+// Every piece that could be part of `whole`. It keeps its own stack, since a tree can be a million
+// nodes deep.
+fn Trees.pieces_of(self, whole: Piece) -> PieceSet {
+  var pieces = PieceSet.new(@graph.names.size), unvisited: List<Piece> = [whole]
+  _ = pieces.add(whole)
+  while unvisited.pop() is some(piece) {
+    @each_recipe(piece, (_, parts) => {
+      for part in parts {
+        if pieces.add(part) { unvisited.push(part) }
+      }
+    })
   }
 
-  cheapest
+  pieces
 }
 
-// Every way to make a piece with no edge to spare.
-fn Trees.recipes(self, piece: Piece) -> List<Recipe> {
+// The least cost of each piece. Its parts are weighed first, since they have fewer tips or edges.
+fn Trees.weigh(self, take pieces: PieceSet) -> PieceCosts {
+  var costs = PieceCosts.new(pieces)
+  for subset, edges in @edges {
+    var nodes = costs.nodes_with(subset)
+    nodes.sort_by_int(node => Int(edges[node]))
+    for node in nodes {
+      piece = Piece { subset, node }
+      costs.cost(piece) = @cheapest_recipe(piece, costs).cost
+    }
+  }
+
+  costs
+}
+
+// The cheapest way to make a piece, with the cost of its parts included. Recipes are worked out
+// again when they're needed, since keeping one for each piece would take several times the memory.
+fn Trees.cheapest_recipe(self, piece: Piece, costs: PieceCosts) -> Recipe {
+  var cheapest: Recipe? = none
+  @each_recipe(piece, (own_cost, parts) => {
+    var cost = i128(own_cost)
+    for part in parts { cost += costs.cost(part) }
+    if cheapest is some(rival) and rival.cost <= cost { return }
+    cheapest = Recipe { cost, parts }
+  })
+
+  cheapest else panic("a piece was made somehow")
+}
+
+// Visits the cost and the parts of every way to make a piece with no edge to spare.
+fn Trees.each_recipe(self, piece: Piece, visit: fn(StepCost, [Piece])) {
   Piece { subset, node } = piece
   edges = @edges[subset][node]
-  if edges == 0 { return [Recipe { cost: 0, parts: [] }] }
+  if edges == 0 { return visit(0, []) }
 
-  var recipes = List<Recipe>()
   for part in @forks[subset] {
     if @edges[part][node] + @edges[subset - part][node] == edges {
-      parts = [Piece { subset: part, node }, Piece { subset: subset - part, node }]
-      recipes.push(Recipe { cost: 0, parts })
+      visit(0, [Piece { subset: part, node }, Piece { subset: subset - part, node }])
     }
   }
 
   costs = @graph.arrival_costs(node)
   for at, from in @graph.neighbors(node) {
-    if @edges[subset][from] + 1 == edges {
-      recipes.push(Recipe { cost: costs[at], parts: [Piece { subset, node: from }] })
-    }
+    if @edges[subset][from] + 1 == edges { visit(costs[at], [Piece { subset, node: from }]) }
   }
-
-  recipes
 }
