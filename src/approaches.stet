@@ -9,17 +9,27 @@
 // shown nodes.
 
 import ./question { Question }
-import ./weighted { Graph, Node }
+import ./weighted { Graph, Node, StepCost }
 
 // If any path brings a new node, then one of the best begins with a new node or with one of these.
 // They form a tree, in which each branch is keyed by the one before it and the node that it adds.
-pub type Approaches { branches: Set<(Branch?, Node)> }
+// No path that a branch was listed for costs less than its value.
+pub type Approaches { branches: Map<(Branch?, Node), i128> }
 
 // A position in `Approaches.branches`, which stands for the beginning of some approaches.
 pub type Branch = Int
 
 // The last move on a way to `node`. It's a step that enters `node` itself, unless `divert` made it.
 type Arrival { node: Node, cost: i128, from: Node? = none, entered: Node? = none }
+
+// A shown node where an approach can end, since it has a step to a new one.
+type End {
+  node: Node,
+  // The least cost from a query node to a new node, by way of this one.
+  outward: i128,
+  // The least cost of the steps from a new node to a query node, by way of this one.
+  homeward: i128,
+}
 
 type Arrivals = Map<Node, Arrival>
 
@@ -33,22 +43,25 @@ pub fn Approaches.new(graph: Graph, question: Question, shown: Set<Node>) -> App
     arrival => steps_after(graph, question, shown, arrival),
   )
 
-  var approaches = Approaches { branches: Set() }
-  ends = alone.keys().filter(node => can_step_off(graph, question, shown, node))
+  var approaches = Approaches { branches: Map() }
+  ends = alone.filter_map((_, arrival) => end_at(graph, question, shown, arrival))
   for at, end in ends {
+    taken = reroute(Map(), alone, end.node)
+    cheapest = nodes_to(end.node, taken)
+
     // A path whose far end is a new node has only one approach, so nothing is in that one's way.
-    taken = reroute(Map(), alone, end)
-    cheapest = nodes_to(end, taken)
-    approaches.add(cheapest)
+    if origins.size < question.query.size { approaches.add(cheapest, end.outward) }
 
     beside = cheapest_arrivals(
       origins.filter(node => node != cheapest[0]).map(node => Arrival { node, cost: 0 }),
       arrival => divert(arrival, steps_after(graph, question, shown, arrival), alone, taken),
     )
 
-    for other in ends[at + 1..].filter(node => beside.has(node)) {
-      pair = reroute(copy taken, beside, other)
-      approaches.add(earlier_of(question, nodes_to(end, pair), nodes_to(other, pair)))
+    for other in ends[at + 1..] {
+      detour = beside.get(other.node) else continue
+      pair = reroute(copy taken, beside, other.node)
+      earlier = earlier_of(question, nodes_to(end.node, pair), nodes_to(other.node, pair))
+      approaches.add(earlier, end.outward + detour.cost + other.homeward)
     }
   }
 
@@ -60,10 +73,13 @@ pub fn Approaches.follow(self, branch: Branch?, node: Node) -> Branch? {
   @branches.position((branch, node))
 }
 
-fn Approaches.add(edit self, approach: [Node]) {
+pub fn Approaches.least_cost(self, branch: Branch) -> i128 { @branches.value_at(branch) }
+
+fn Approaches.add(edit self, approach: [Node], cost: i128) {
   var branch: Branch? = none
   for node in approach {
-    @branches.add((branch, node))
+    edit least = @branches.get_or_insert((branch, node), cost)
+    least = min(least, cost)
     branch = @follow(branch, node)
   }
 }
@@ -148,9 +164,21 @@ fn nodes_to(end: Node, predecessors: Predecessors) -> List<Node> {
   nodes.reversed()
 }
 
-fn can_step_off(graph: Graph, question: Question, shown: Set<Node>, node: Node) -> Bool {
-  graph.neighbors(node)
-    .any(next => not shown.has(Int(next)) and question.roles[next] is not :excluded)
+// The end that a cheapest arrival makes, if its node has a step to a new one.
+fn end_at(graph: Graph, question: Question, shown: Set<Node>, arrival: Arrival) -> End? {
+  node = arrival.node
+  var steps_off = List<StepCost>(), steps_back = List<StepCost>()
+  for at, next in graph.neighbors(node) {
+    if shown.has(Int(next)) or question.roles[next] is :excluded { continue }
+    steps_off.push(graph.step_costs(node)[at])
+    steps_back.push(graph.arrival_costs(node)[at])
+  }
+
+  End {
+    node,
+    outward: arrival.cost + (try steps_off.min()),
+    homeward: arrival.cost - graph.start_cost(node) + (try steps_back.min()),
+  }
 }
 
 // The search can always follow a path from the earlier of its query nodes.

@@ -7,9 +7,15 @@ fn numbered(node_count: Int, edges: [(Int, Int, F64)]) -> Graph {
   Graph.new(nodes + edges.map(((from, to, weight)) => Edge { from: "{from}", to: "{to}", weight }))
 }
 
-fn Approaches.has(self, approach: [Node]) -> Bool {
+// Whether an approach is listed, and isn't said to cost more than `cost`.
+fn Approaches.has(self, approach: [Node], cost: i128 = i128.max_value()) -> Bool {
   var branch: Branch? = none
-  for node in approach { branch = @follow(branch, node) else return false }
+  for node in approach {
+    next = @follow(branch, node) else return false
+    if @least_cost(next) > cost { return false }
+    branch = next
+  }
+
   true
 }
 
@@ -19,8 +25,12 @@ test "the strongest approach gives way to leave room for a second" {
   graph = numbered(6, strong + [(0, 3, 1.0), (3, 5, 1.0), (5, 4, 1.0)])
   question = Question.new(graph, ["0", "1"], 6, [])
   approaches = Approaches.new(graph, question, Set.of([0, 1, 2, 3, 4]))
-  expect approaches.has([0, 2, 3]) and approaches.has([0, 3])
+  expect approaches.has([0, 3]) and not approaches.has([0, 2, 3])
   expect not approaches.has([0, 3, 2]) and not approaches.has([1, 2])
+
+  // A path that ends at the new node needs no second approach.
+  to_new_node = Question.new(graph, ["0", "1", "5"], 6, [])
+  expect Approaches.new(graph, to_new_node, Set.of([0, 1, 2, 3, 4])).has([0, 2, 3])
 }
 
 // Every path that begins with `path`, and ends at the first query node that it comes to.
@@ -71,7 +81,9 @@ test "one of the best paths begins with a listed approach, whichever nodes are s
 
       gain = graph.strength(path) / F64(new_nodes)
       most = max(most, gain)
-      if approaches.has(path[..first_new]) { most_listed = max(most_listed, gain) }
+      if approaches.has(path[..first_new], graph.cost(path)) {
+        most_listed = max(most_listed, gain)
+      }
     }
 
     expect most_listed >= most * (1.0 - 1e-9)

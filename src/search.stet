@@ -10,7 +10,8 @@
 //
 // Each watched node can double the number of trails, since some go around it. So once there are
 // more than a few, a trail has to keep to the listed approaches until its first new node. There are
-// only polynomially many of those, and one of the best paths is always left.
+// only polynomially many of those, and one of the best paths is always left. Each approach also
+// says what the way back beside it costs, so that few of them are ever followed.
 
 part proofs/search
 
@@ -32,13 +33,13 @@ type Trail {
   new_nodes: Int,
   // During the trail's first run of new nodes, the shown node that it stepped off from.
   departure: Node? = none,
-  // The watched nodes that it passed before its first new node.
+  // The watched nodes that it passed before its first new node, in order of their numbers.
   passed: List<Node> = [],
   // How far it went along `Search.approaches` before its first new node.
   branch: Branch? = none,
 }
 
-// No path that begins with this trail has a lower score than `bound`.
+// No path that the search needs this trail for has a lower score than `bound`.
 type Candidate { bound: i128, trail: Trail }
 
 type Search {
@@ -88,14 +89,18 @@ fn Search.run(take self) -> List<Node>? {
       continue
     }
 
-    repeated = first_repeated(walk) else return in_query_order(@question, walk)
-    @watched.push(repeated)
+    repeated = repeated_nodes(walk)
+    if repeated.is_empty() { return in_query_order(@question, walk) }
+
+    // With the approaches to limit the trails, every repeated node can be watched at once.
+    @watched.extend(if @approaches is none { repeated[..1] } else { repeated })
     if @watched.size == watch_limit { @approaches = Approaches.new(@graph, @question, @shown) }
   }
 }
 
-fn first_repeated(walk: [Node]) -> Node? {
-  claim if result is none { walk.all_distinct(node => node) }
+// In the order of their first visits.
+fn repeated_nodes(walk: [Node]) -> List<Node> {
+  claim if result.is_empty() { walk.all_distinct(node => node) }
 
   var visits = Map<Node, Int>()
   for at, node in walk {
@@ -104,7 +109,7 @@ fn first_repeated(walk: [Node]) -> Node? {
     visits.increment(node)
   }
 
-  walk.first_where(node => visits[node] > 1)
+  visits.keys().filter(node => visits[node] > 1)
 }
 
 pub fn in_query_order(question: Question, path: [Node]) -> List<Node> {
@@ -181,7 +186,12 @@ fn Search.bound(self, trail: Trail) -> i128? {
     if new_nodes > @room() { return none }
   }
 
-  score(trail.cost + i128(cost_to_finish) * rough_unit, new_nodes)
+  var cost = trail.cost + i128(cost_to_finish) * rough_unit
+  if trail.new_nodes == 0 and @approaches is some(listed) and trail.branch is some(branch) {
+    cost = max(cost, listed.least_cost(branch))
+  }
+
+  score(cost, new_nodes)
 }
 
 // Settles a trail, and tries each step from its end.
@@ -247,7 +257,10 @@ fn Search.step(self, trail: Trail, position: Int, node: Node, cost: StepCost) ->
   var next = Trail { ..trail, node, previous: position, cost: trail.cost + cost, new_nodes }
   if not is_new { next.departure = none }
   if is_new and trail.new_nodes == 0 and trail.node != trail.origin { next.departure = trail.node }
-  if new_nodes == 0 and @watched.has(node) { next.passed.push(node) }
+  if new_nodes == 0 and @watched.has(node) {
+    next.passed.insert(next.passed.partition_point(other => other < node), node)
+  }
+
   if new_nodes == 0 and @approaches is some(listed) {
     next.branch = try listed.follow(try trail.branch, node)
   }
@@ -289,7 +302,21 @@ fn Trail.is_as_good_as(self, other: Trail) -> Bool {
     and @cost <= other.cost
     and @new_nodes <= other.new_nodes
     and (@new_nodes > 0 or (other.new_nodes == 0 and @branch == other.branch))
-    and @passed.all(node => other.passed.has(node))
+    and are_among(@passed, other.passed)
+}
+
+// Both lists are sorted, so this takes one pass.
+fn are_among(nodes: [Node], others: [Node]) -> Bool {
+  claim if result { nodes.all(node => others.has(node)) }
+
+  var found = 0
+  for other in others {
+    invariant 0 <= found <= nodes.size and nodes[..found].all(node => others.has(node))
+
+    if nodes.get(found) == other { found += 1 }
+  }
+
+  found == nodes.size
 }
 
 fn Search.nodes_of(self, trail: Trail) -> List<Node> {
