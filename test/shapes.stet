@@ -19,3 +19,12 @@ pub fn line(node_count: Int, reach: Int, weight: fn(Int) -> F64) -> List<Edge> {
 pub fn band(node_count: Int) -> List<Edge> {
   line(node_count, 20, distance => F64(1).ldexp(-distance * distance))
 }
+
+pub fn row(node_count: Int) -> List<Edge> {
+  line(node_count, 2, distance => if distance == 1 { 5.0 } else { 1.0 })
+}
+
+// The first four and last four nodes.
+pub fn ends(node_count: Int) -> List<Int> {
+  List.filled_by(8, at => if at < 4 { at } else { node_count - 8 + at })
+}
