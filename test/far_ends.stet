@@ -2,13 +2,15 @@
 // path and too little for the strongest.
 
 import connect { Edge, Explanation, Graph }
+import random
 import ./measures { check, peak_memory }
-import ./shapes { band, ends, row }
+import ./shapes { band, ends, line, row }
 
-fn ask(edges: [Edge], query: [Int], budget: Int) -> Explanation {
+// A cutoff of 1 leaves out the spending of what joining leaves.
+fn ask(edges: [Edge], query: [Int], budget: Int, cutoff: F64 = 0.0) -> Explanation {
   graph = Graph.new(edges)
   start = Clock.monotonic()
-  answer = connect.explain(graph, query.map(node => "{node}"), budget, join_first: true)
+  answer = connect.explain(graph, query.map(node => "{node}"), budget, [], true, cutoff)
   check(Clock.monotonic() - start < 10s, "{query} with budget {budget} takes under 10 s")
   check(peak_memory() < 1_000_000_000, "{query} with budget {budget} takes under 1 GB")
   check(answer.gaps.is_empty(), "{query} with budget {budget} has no gap")
@@ -22,7 +24,22 @@ fn fill_budget(edges: [Edge], query: [Int], budget: Int, direct_edges: Int) {
   check(answer.paths.count(path => path.nodes.size > 2) == 1, "budget {budget} has one long path")
 }
 
+// Longer edges are weaker, so each node that the budget has to spare makes a stronger path.
+fn ask_about_drawn_line(seed: Int) {
+  var rng = random.new(seed)
+  (reach, power, noise) = (3 + rng.below(12), 1.5 + rng.float(), F64(rng.below(3)))
+  node_count = 100_000 / reach
+  edges = line(node_count, reach, distance => {
+    F64(0.25).pow(F64(distance).pow(power)) * (1.0 + noise * rng.float())
+  })
+
+  scattered = List.filled_by(8, _ => rng.below(node_count))
+  budget = node_count / reach + 20 + rng.below(3000)
+  _ = ask(edges, if seed % 2 == 0 { ends(node_count) } else { scattered }, budget, cutoff: 1.0)
+}
+
 fn main() {
+  for seed in 0..8 { ask_about_drawn_line(seed) }
   for budget in [257, 500, 1000] { fill_budget(band(5000), ends(5000), budget, 12) }
   for budget in [25_004, 26_000] { fill_budget(row(50_000), ends(50_000), budget, 10) }
 }
