@@ -3,7 +3,8 @@
 //
 // Any walk between such nodes has a new node, even with its loops cut out, so this needs none of
 // the care that search.stet takes. Trails come to each node cheapest first, and a later one from
-// the same group is only worth following if it has fewer new nodes.
+// the same group is only worth following if it has fewer new nodes. If that still leaves too many,
+// a sweep works out which new nodes the best path has, and the search keeps to those.
 
 part proofs/joins
 
@@ -11,6 +12,7 @@ import ./groups { Groups, groups_within, joins }
 import ./guide { GroupGuide, rough_unit }
 import ./question { Question }
 import ./search { can_add, count_new, in_query_order, score }
+import ./sweep { Course }
 import ./weighted { Graph, Node }
 
 // A walk from a query node, which may yet reach one in another group.
@@ -32,6 +34,8 @@ type Search {
   shown: read Set<Node>,
   groups: Groups,
   guide: GroupGuide,
+  // Once a sweep has found them, the new nodes that a trail has to take, in order.
+  route: List<Node>? = none,
   queue: Heap<Candidate> = Heap(),
   settled: List<Trail> = [],
   // The fewest new nodes of the settled trails from each group to each node.
@@ -41,8 +45,14 @@ type Search {
 }
 
 // Returns the best such path that keeps within the budget. It runs from the earlier of its query
-// nodes to the later.
-pub fn best_join(graph: Graph, question: Question, shown: Set<Node>) -> List<Node>? {
+// nodes to the later. `patience` is how many trails to settle for each node of the graph before
+// sweeping. Most searches settle under one.
+pub fn best_join(
+  graph: Graph,
+  question: Question,
+  shown: Set<Node>,
+  patience: Int = 3,
+) -> List<Node>? {
   claim if result is some(path) { can_add(question, shown, path) and graph.has_path(path) }
   claim if result is some(path) { not joins(graph, shown, path[0], path[path.size - 1]) }
 
@@ -52,19 +62,16 @@ pub fn best_join(graph: Graph, question: Question, shown: Set<Node>) -> List<Nod
   guide = GroupGuide.new(graph, question, shown, groups)
   spec labels = groups
   var search = Search { graph, question, shown, groups, guide }
-  for at, node in question.query {
-    invariant search.is_sound()
-    invariant every trail in search.settled { question.query[..at].has(trail.node) }
-
-    cost = graph.start_cost(node)
-    new_nodes = Int(not shown.has(node))
-    search.extend(Trail { group: search.groups[node], node, previous: none, cost, new_nodes })
-  }
-
+  search.start()
   while search.queue.pop(is_cheaper) is some(candidate) {
     invariant search.is_sound()
 
     if search.is_worth_following(candidate) { search.extend(candidate.trail) }
+    if search.route is none and search.settled.size > patience * graph.names.size {
+      course = Course { graph, question, shown, groups: search.groups, guide: search.guide }
+      search.route = try course.best_route()
+      search.start()
+    }
   }
 
   path = search.nodes_of((try search.best).trail)
@@ -78,6 +85,25 @@ pub fn best_join(graph: Graph, question: Question, shown: Set<Node>) -> List<Nod
   prove can_add(question, shown, path) and graph.has_path(path)
   prove can_add(question, shown, path.reversed()) and graph.has_path(path.reversed())
   in_query_order(question, path)
+}
+
+// Forgets every trail, and sets out from the query nodes.
+fn Search.start(edit self) {
+  claim @is_sound()
+
+  @queue.clear()
+  @settled.clear()
+  @fewest.clear()
+  @best = none
+  for at in 0..@question.query.size {
+    invariant @is_sound()
+    invariant every trail in @settled { @question.query[..at].has(trail.node) }
+
+    node = @question.query[at]
+    cost = @graph.start_cost(node)
+    new_nodes = Int(not @shown.has(node))
+    @extend(Trail { group: @groups[node], node, previous: none, cost, new_nodes })
+  }
 }
 
 fn is_cheaper(a: Candidate, b: Candidate) -> Bool { (a.cost, a.score) < (b.cost, b.score) }
@@ -117,10 +143,17 @@ fn Search.extend(edit self, trail: Trail) {
   }
 }
 
-// The best that a trail could come to, or none if it can't reach another group within the budget.
+// The best that a trail could come to, or none if it has left the route, or can't reach another
+// group within the budget.
 fn Search.assess(self, trail: Trail) -> Candidate? {
   claim if result is some(candidate) {
     candidate.trail == trail and @shown.size + trail.new_nodes <= @question.budget
+  }
+
+  if @route is some(route)
+      and not @shown.has(trail.node)
+      and route.get(trail.new_nodes - 1) != trail.node {
+    return none
   }
 
   new_nodes = trail.new_nodes + (try @guide.new_nodes.least(trail.node, trail.group))
