@@ -15,6 +15,9 @@ import ./search { can_add, count_new, in_query_order, score }
 import ./sweep { Course }
 import ./weighted { Graph, Node }
 
+// How many settled trails for each node make it worth sweeping. Most searches settle under one.
+pub const crowding = 3
+
 // A walk from a query node, which may yet reach one in another group.
 type Trail {
   group: Node,
@@ -46,12 +49,12 @@ type Search {
 
 // Returns the best such path that keeps within the budget. It runs from the earlier of its query
 // nodes to the later. `patience` is how many trails to settle for each node of the graph before
-// sweeping. Most searches settle under one.
+// sweeping.
 pub fn best_join(
   graph: Graph,
   question: Question,
   shown: Set<Node>,
-  patience: Int = 3,
+  patience: Int = crowding,
 ) -> List<Node>? {
   claim if result is some(path) { can_add(question, shown, path) and graph.has_path(path) }
   claim if result is some(path) { not joins(graph, shown, path[0], path[path.size - 1]) }

@@ -17,6 +17,7 @@ part proofs/search
 
 import ./approaches { Approaches, Branch }
 import ./guide { Guide, Lookahead, first_stop, rough_unit }
+import ./joins { best_join, crowding }
 import ./question { Question }
 import ./weighted { Graph, Node, StepCost, scaled_log }
 
@@ -130,6 +131,13 @@ fn Search.best_walk(edit self) -> List<Node>? {
     if @lookahead is none and @settled.size + @queue.size > @patience {
       @lookahead = @guide.look_ahead(@graph, @question, @shown)
       @start()
+    }
+
+    // While nothing is shown, every path is a joining path, and that search copes with more trails.
+    if @shown.is_empty()
+        and @settled.size / crowding > @patience
+        and best_join(@graph, @question, @shown, patience: 0) is some(path) {
+      return path
     }
   }
 

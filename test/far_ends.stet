@@ -7,10 +7,16 @@ import ./measures { check, peak_memory }
 import ./shapes { band, ends, line, row }
 
 // A cutoff of 1 leaves out the spending of what joining leaves.
-fn ask(edges: [Edge], query: [Int], budget: Int, cutoff: F64 = 0.0) -> Explanation {
+fn ask(
+  edges: [Edge],
+  query: [Int],
+  budget: Int,
+  join_first: Bool = true,
+  cutoff: F64 = 0.0,
+) -> Explanation {
   graph = Graph.new(edges)
   start = Clock.monotonic()
-  answer = connect.explain(graph, query.map(node => "{node}"), budget, [], true, cutoff)
+  answer = connect.explain(graph, query.map(node => "{node}"), budget, [], join_first, cutoff)
   check(Clock.monotonic() - start < 10s, "{query} with budget {budget} takes under 10 s")
   check(peak_memory() < 1_000_000_000, "{query} with budget {budget} takes under 1 GB")
   check(answer.gaps.is_empty(), "{query} with budget {budget} has no gap")
@@ -42,4 +48,10 @@ fn main() {
   for seed in 0..8 { ask_about_drawn_line(seed) }
   for budget in [257, 500, 1000] { fill_budget(band(5000), ends(5000), budget, 12) }
   for budget in [25_004, 26_000] { fill_budget(row(50_000), ends(50_000), budget, 10) }
+
+  // The first path has the same choices to make without joining first.
+  for (edges, last, budget) in [(band(5000), 4999, 500), (row(50_000), 49_999, 26_000)] {
+    answer = ask(edges, [0, last], budget, join_first: false)
+    check(answer.paths.size == 1 and answer.nodes.size == budget, "one path fills budget {budget}")
+  }
 }
