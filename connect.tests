@@ -448,3 +448,15 @@ test "a crowded-out gap names both the budget and the cutoff" {
   expect "{explain(graph, query, 2, cutoff: cutoff).gaps[0]}"
     == "Ada and Charles are connected, but it takes 3 nodes to show how"
 }
+
+test "a chain's tiny strength is right from either end, and is 0 if it's too small to report" {
+  (lowest, expected) = each((-1074, 0.0), (-900, 1.073602095e-306))
+  edges = List.filled_by(200, at => {
+    Edge { from: "{at}", to: "{at + 1}", weight: F64(1).ldexp(lowest + at) }
+  })
+
+  query: List<Text> = each(["0", "200"], ["200", "0"])
+  answer = explain(Graph.new(edges), query, 300)
+  expect answer.paths.size == 1 and answer.paths[0].nodes.size == 201
+  expect (answer.paths[0].strength - expected).abs() <= expected * 1e-9
+}
