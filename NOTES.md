@@ -16,6 +16,7 @@ None.
 10. A cutoff only shortens my answer. Its paths are the first of those that I'd get without it, in the same order.
 11. A cutoff of 0, which is the default, changes nothing.
 12. What a gap tells me in words is true, with or without a cutoff.
+13. A path's reported strength is right, whichever end I name first.
 
 Rules 1 to 5 hold whether or not I ask to join first, and rules 1 to 8 hold with any cutoff.
 
