@@ -48,4 +48,4 @@ Rules 1 to 5 hold whether or not I ask to join first, and rules 1 to 8 hold with
 - Direct edges that become free to list at the same time are listed strongest first.
 - A hub is discounted and not banned, so it's shown if there's room to spare or nothing better fits.
 - Ties go either way, but the same input gets the same answer. Strengths are compared to about one part in 10^9, for paths of up to a million nodes.
-- A strength too small for an F64 is reported as 0. Such paths are still ranked, and compared with the cutoff, correctly.
+- A reported strength is the true one, to about one part in 10^9, rounded to the nearest F64. So one that's too small for an F64 is 0. Such paths are still ranked, and compared with the cutoff, correctly.

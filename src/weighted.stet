@@ -40,9 +40,9 @@ pub type Graph {
   internal readonly names: Set<Text>,
   // Keyed by `ends`. An edge's number in the network is its position here.
   weights: Map<(Node, Node), F64>,
-  // The sum of the weights of each node's edges.
+  // The sum of the weights of each node's edges, with its rounding errors put back.
   totals: List<F64>,
-  // The `scaled_log` of each of those sums, with its rounding errors put back.
+  // The `scaled_log` of each of those sums.
   log_totals: List<Int>,
   network: Network,
   // The cost of the step to each of `network.graph.targets`, and of the step back.
@@ -89,7 +89,7 @@ pub fn Graph.new(edges: [Edge]) -> Graph fails GraphError {
     sums[to].add(weight)
   }
 
-  totals = sums.map(sum => sum.rounded)
+  totals = sums.map(sum => sum.corrected())
   if totals.find_where(total => not total.is_finite()) is some(node) {
     fail :total_weight_overflows(names.key_at(node))
   }
@@ -106,7 +106,7 @@ pub fn Graph.new(edges: [Edge]) -> Graph fails GraphError {
   }
 
   // A node with no edges has no logarithm, and no path starts at it or passes through it.
-  log_totals = sums.map(sum => if sum.rounded > 0.0 { scaled_log(sum.corrected()) } else { 0 })
+  log_totals = totals.map(total => if total > 0.0 { scaled_log(total) } else { 0 })
   log_weights = weights.map((_, weight) => scaled_log(weight))
   var outward_costs = List<StepCost>(), inward_costs = List<StepCost>()
   for node, log_total in log_totals {
@@ -195,18 +195,21 @@ internal fn Graph.links_among(self, nodes: Set<Node>) -> List<Link> {
 internal fn Graph.strength(self, path: [Node]) -> F64 {
   require path.size >= 2
 
-  var strength = 1.0
+  // Starting from the same end gives the same rounding, whichever end was named first.
+  if path[0] > path[path.size - 1] { return @strength(path.reversed()) }
+
+  // The exponent is kept apart until the end, since a very small F64 has few digits.
+  var fraction = 1.0, exponent = 0
   for at in 0..path.size - 1 {
     weight = @weight(path[at], path[at + 1]) else panic("a path follows the graph's edges")
-    strength = if at == 0 { weight } else { share(strength, weight, @totals[path[at]]) }
+    (weight_fraction, weight_exponent) = weight.frexp()
+    (total_fraction, total_exponent) = if at == 0 { (1.0, 0) } else { @totals[path[at]].frexp() }
+    (product, carry) = (fraction * weight_fraction / total_fraction).frexp()
+    fraction = product
+    exponent += weight_exponent - total_exponent + carry
   }
 
-  strength
-}
-
-// Works out strength * weight / total in an order that underflows only if the result does.
-fn share(strength: F64, weight: F64, total: F64) -> F64 {
-  min(strength, weight) * (max(strength, weight) / total)
+  fraction.ldexp(exponent)
 }
 
 // Searches add up costs, which are negated logarithms of strengths, because the strength of a long
