@@ -2,6 +2,7 @@
 
 import connect { Edge, Graph }
 import random
+import /test/shapes { band, ends }
 
 fn edge(from: Int, to: Int, weight: Int) -> Edge {
   Edge { from: "{from}", to: "{to}", weight: F64(weight) }
@@ -66,6 +67,19 @@ fn fan(node_count: Int) -> List<Edge> {
   edges
 }
 
+// Each user rates four of the items 0 to 999, and mostly the first few.
+fn ratings(user_count: Int) -> List<Edge> {
+  var rng = random.new(1), edges = List<Edge>()
+  for user in 1000..1000 + user_count {
+    for _ in 0..4 {
+      item = (1000.0 * rng.float().powi(4)).floor().to_int() else panic("it's under 1,000")
+      edges.push(edge(user, item, 1 + rng.below(5)))
+    }
+  }
+
+  edges
+}
+
 fn time(
   title: Str,
   edges: [Edge],
@@ -85,6 +99,23 @@ fn time(
     )
     _ = Stdout.flush()
   }
+}
+
+// The slowest shapes that are known, which README.md lists.
+fn time_slowest() {
+  time("out and back on a band", band(5000), [0, 1], [90, 200, 300])
+  time("out and back on a row", row(50_000), [0, 1], [200, 1000])
+  corners = [0, 1, 224, 225, 50_175, 50_174, 49_951, 49_950]
+  time("spending on a grid", grid(224, 224, 20), corners, [500, 560, 700], join_first: true)
+  time("along a band", band(5000), [0, 4999], [500])
+  time("joining on a band", band(5000), ends(5000), [1000, 2500], join_first: true)
+
+  var long_row = row(50_000), rng = random.new(1)
+  time("joining on a row", long_row, ends(50_000), [26_000, 37_500], join_first: true)
+  rng.shuffle(edit long_row)
+  time("joining on a shuffled row", long_row, ends(50_000), [26_000, 37_500], join_first: true)
+  time("a long second path", band(5000) + [edge(-1, 0, 1)], [-1, 0, 4999], [500])
+  time("ratings", ratings(1_250_000), List.filled_by(10, item => item), [20])
 }
 
 fn main() {
@@ -107,4 +138,5 @@ fn main() {
   time("two leaves of one hub", large + [edge(-1, 0, 1), edge(-2, 0, 1)], [-1, -2], [20])
   time("five query nodes", large, [500, 5_000, 50_000, 500_000, 999_999], [30])
   time("joining five", large, [500, 5_000, 50_000, 500_000, 999_999], [30], join_first: true)
+  time_slowest()
 }
