@@ -196,14 +196,14 @@ internal fn Graph.strength(self, path: [Node]) -> F64 {
   require path.size >= 2
 
   // Starting from the same end gives the same rounding, whichever end was named first.
-  if path[0] > path[path.size - 1] { return @strength(path.reversed()) }
+  nodes: List<Node> = if path[0] < path[path.size - 1] { path } else { path.reversed() }
 
   // The exponent is kept apart until the end, since a very small F64 has few digits.
   var fraction = 1.0, exponent = 0
-  for at in 0..path.size - 1 {
-    weight = @weight(path[at], path[at + 1]) else panic("a path follows the graph's edges")
+  for at in 0..nodes.size - 1 {
+    weight = @weight(nodes[at], nodes[at + 1]) else panic("a path follows the graph's edges")
     (weight_fraction, weight_exponent) = weight.frexp()
-    (total_fraction, total_exponent) = if at == 0 { (1.0, 0) } else { @totals[path[at]].frexp() }
+    (total_fraction, total_exponent) = if at == 0 { (1.0, 0) } else { @totals[nodes[at]].frexp() }
     (product, carry) = (fraction * weight_fraction / total_fraction).frexp()
     fraction = product
     exponent += weight_exponent - total_exponent + carry
