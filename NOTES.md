@@ -25,7 +25,7 @@ Rules 1 to 5 hold whether or not I ask to join first, and rules 1 to 8 hold with
 - Edges have no direction.
 - A pair that only excluded nodes join is unconnected.
 - Choices are exact, even where a budget in the hundreds is slow.
-- The few seconds for eight query nodes cover joining and starting over. They don't cover spending what's left of a budget in the hundreds.
+- The few seconds for eight query nodes cover joining and starting over. They don't cover spending what's left of a budget in the hundreds. Not every graph has to be quick, but README.md has to name the slowest shapes that are known.
 - Joining first is off by default. With it, an answer is *whole* if its subgraph joins every connected pair of query nodes, and separate groups share the one budget.
 - Joining first adds the best path between query nodes that the subgraph doesn't yet join, until none fits. What's left of the budget is then spent on any paths, whether or not the answer is whole.
 - If those joining paths aren't whole but a whole answer fits, they're discarded and not listed. Joining starts over through a smallest set of nodes that's whole.

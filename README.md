@@ -46,7 +46,7 @@ Edges have no direction, and a greater weight means a closer relationship. A pat
 
 Of all the paths between query nodes that fit the remaining budget, the one with the most strength per new node is added, and so on until none fits. A path has to bring a new node, except that a direct edge between query nodes is listed as soon as both are shown.
 
-Strengths are compared to about one part in 10^9, for paths of up to a million nodes.
+Strengths are compared to about one part in 10^9, for paths of up to a million nodes. A reported strength is as accurate, from either end, and is then rounded to the nearest F64, which may be 0.
 
 ## Joining first
 With three or more query nodes, two close ones can use up the budget and leave the others out. To prevent that, pass `join_first: true`.
@@ -83,14 +83,29 @@ Build a `Graph` once, and ask it many questions. These times are from bench/main
 
 | Edges | Building | A question |
 |-|-|-|
-| 100,000 | 40 ms | 10 ms |
-| 5,000,000 | 4 s | 1.5 s, or 4 s between two leaves of one hub |
+| 100,000 | 25 ms | 5 ms |
+| 5,000,000 | 3 s | 1.3 s, or 4 s between two leaves of one hub |
 
 Each question passes over all of the graph that its nodes reach, and again for each query node that begins a gap. A path that's hard to find costs a few more passes. A cutoff ends the search where it stops the spending, but doesn't shorten the work of joining first.
 
-The search is exact. Its time is polynomial in the budget, but can grow steeply. The slowest shape that's known is a long, narrow one: on the benchmark's row, a budget of 50 takes 15 ms, 100 takes 0.2 s, and 200 takes 4 s. So limit the budget or the CPU time if strangers ask the questions.
+Joining first costs a few more passes for each joining path. If those paths aren't whole, finding the smallest set takes up to 127 more. It adds about 550 bytes for each node of the graph, and up to 2,700 where nearly every node is in some smallest set, as when many users each link to all the query nodes. Joining eight query nodes on 100,000 edges usually takes 0.2 to 2 s, even when starting over, and about a minute on 5,000,000. It takes longer where the budget is thousands of nodes more than the shortest path needs, and thousands less than the strongest does.
 
-Joining first costs a few more passes for each joining path. If those paths aren't whole, finding the smallest set takes up to 127 more. It adds about 550 bytes for each node of the graph, and up to 2,700 where nearly every node is in some smallest set, as when many users each link to all the query nodes. Eight query nodes on 100,000 edges take 0.2 to 2 s, even when starting over, and about a minute on 5,000,000. Step 3 is the usual search, so it can still be slow once hundreds of nodes are shown. On a grid whose far corners take about 450 nodes to join, a budget of 500 took 0.3 s, 560 took 30 s, and 700 took 3 minutes.
+### The slowest shapes that are known
+The search is exact. Its time is polynomial in the budget, but can grow steeply, so limit the budget or the CPU time if strangers ask the questions. These times are also from bench/main.stet, and all but the last graph have 100,000 edges.
+
+The **band** has 5,000 nodes in a line, each with an edge of weight 2^-(d × d) to the one that's d further on, up to 20. The **row** has 50,000, each with an edge of weight 5 to the next, and of weight 1 to the one after.
+
+| Shape | Budget and time |
+|-|-|
+| Two neighbors on the band, whose paths go out and back | 90 takes 2 s, 200 takes 21 s, and 300 takes 160 s |
+| The same on the row | 200 takes 0.2 s, and 1,000 takes 27 s |
+| Spending what's left after joining the far corners of a grid, which takes about 450 nodes | 500 takes 0.2 s, 560 takes 17 s, and 700 takes 115 s |
+| A path along the whole band that isn't the answer's first, without `join_first` | 500 takes 68 s. As a first path or a joining path, it takes 0.6 s |
+| Joining the first four and last four nodes of the row | 26,000 takes 1 s, and 37,500 takes 7 s and 120 MB |
+| The same, with the row's edges supplied in random order | 26,000 takes 3 s, and 37,500 takes 26 s |
+| The ten most popular of 1,000 items, with 5,000,000 ratings from 1,250,000 users | 20 takes 63 s |
+
+These can combine. On the band, the query 0, 100, 4999 with a budget of 500 was stopped after 400 s, though it takes 0.3 s with `join_first`.
 
 ## What's proved
 `Graph.new` refuses a weight exactly when it isn't finite and above 0. A graph that it builds has just the nodes that were named, and links two different nodes exactly when an edge between them was supplied. `explain` refuses a question for the reasons listed above, and for no other.
@@ -129,9 +144,11 @@ The claims are on `explain` in connect.stet, on `Graph.new` in src/weighted.stet
 - A direct edge between query nodes is listed as a path as soon as both are shown.
 - Nodes, paths and gaps are in the right order and direction, and no path, edge or gap is listed twice.
 - An error names the right problem, and `Graph.new` accepts a graph whose totals don't overflow. The limit of 2^30 isn't tested.
-- The search doesn't blow up. Graphs of six shapes have to be answered within a limit on steps (tests/speed.tests), and eight query nodes on 100,000 edges within a limit on time (test/eight_nodes.stet).
+- What a gap says in words is true.
+- The search doesn't blow up. Graphs of six shapes have to be answered within a limit on steps (tests/speed.tests). There are limits on time for lines of 100 nodes (test/out_and_back.stet), and for eight query nodes on 100,000 edges (test/eight_nodes.stet and test/far_ends.stet).
+- Finding the smallest set adds at most 3,000 bytes a node (test/shop.stet and test/tied_trees.stet), and joining along a line of 100,000 edges takes under 1 GB (test/far_ends.stet).
 
-The first five are compared with a model that lists every path (tests/model.tests). It judges thousands of small graphs, and hundreds of larger ones with paths that reach 40 nodes or answers that reach 25 paths. Their weights are powers of two, fractions, a few parts in 10^9 apart, or hundreds of orders of magnitude apart. For joining first, it also lists every smallest set, and judges thousands of questions with up to eight query nodes, about a hundred of which start over. Thousands of questions are asked again with cutoffs that are exactly at their paths' strengths, and just above them. Separate cases compare two paths of 1,000, 20,000 and a million nodes (test/long_paths.stet), and try a cutoff on paths of a million (test/long_cutoff.stet).
+The first five are compared with a model that lists every path (tests/model.tests). It judges thousands of small graphs, and hundreds of larger ones with paths that reach 40 nodes or answers that reach 25 paths. Their weights are powers of two, fractions, a few parts in 10^9 apart, or hundreds of orders of magnitude apart. For joining first, it also lists every smallest set, and judges thousands of questions with up to eight query nodes, about a hundred of which start over. Thousands of questions are asked again with cutoffs that are exactly at their paths' strengths, and just above them. Separate cases compare two paths of 1,000, 20,000 and a million nodes (test/long_paths.stet), and try a cutoff on paths of a million (test/long_cutoff.stet). Strengths are also compared with exact fractions, from both ends (tests/strengths.tests). The sweep that finds long joining paths is compared with the plainer search that it stands in for (src/sweep.tests).
 
 ## What's checked at run time
 Indexes and arithmetic that aren't proved safe are checked, and so is the rule that no step of a path has a negative cost. So are the smallest set and the result of starting over, as described above. A failed check panics.
