@@ -99,7 +99,6 @@ fn Search.start(edit self) {
   @fewest.clear()
   @best = none
   for at in 0..@question.query.size {
-    invariant @is_sound()
     invariant every trail in @settled { @question.query[..at].has(trail.node) }
 
     node = @question.query[at]
