@@ -460,3 +460,71 @@ test "a chain's tiny strength is right from either end, and is 0 if it's too sma
   expect answer.paths.size == 1 and answer.paths[0].nodes.size == 201
   expect (answer.paths[0].strength - expected).abs() <= expected * 1e-9
 }
+
+fn readme_graph() -> Graph {
+  graph_of("Ada-Engine=3 Charles-Engine=3 Ada-London Charles-London Mary-London")
+}
+
+test "README.md's example of joining first falls short with 3 nodes, and is whole with 4" {
+  query: List<Text> = ["Ada", "Charles", "Mary"]
+  short = explain(readme_graph(), query, 3, join_first: true)
+  expect strengths_of(short) == "Ada-Engine-Charles (1.5)" and short.budget_needed == 4
+  expect short.gaps == [
+    Gap { from: "Ada", to: "Mary", reason: :crowded_out },
+    Gap { from: "Charles", to: "Mary", reason: :crowded_out },
+  ]
+
+  whole = explain(readme_graph(), query, 4, join_first: true)
+  expect whole.nodes.sorted() == ["Ada", "Charles", "London", "Mary"]
+  expect paths_of(whole) == "Ada-London-Charles Ada-London-Mary"
+  expect whole.paths.map(path => path.strength) == [1.0 / 3.0, 1.0 / 3.0]
+  expect whole.gaps.is_empty() and whole.budget_needed is none
+}
+
+test "a question is refused for its budget first, and then for its first bad query node" {
+  graph = readme_graph()
+  expect explain(graph, ["Ada", "Nobody"], -1) fails :negative_budget
+  expect explain(graph, ["Nobody"], 5) fails :unknown_query_node("Nobody")
+  expect explain(graph, ["Mary", "Nobody"], 5, ["Mary"]) fails :excluded_query_node("Mary")
+  expect explain(graph, ["Nobody", "Mary"], 5, ["Mary"]) fails :unknown_query_node("Nobody")
+}
+
+fn graph_refusal(sketch: Str) -> Text? {
+  _ = graph_of(sketch) catch e { return "{e}" }
+  none
+}
+
+test "a graph is refused for a bad weight before a total that overflows" {
+  expect graph_refusal("a-b=1e308 b-a=1e308") == "the weights at a add up to more than an F64 holds"
+  expect graph_refusal("a-b=1e308 b-a=1e308 c-c=0")
+    == "the edge from c to c needs a finite weight above 0, not 0"
+}
+
+test "repeated edges add up, a repeated query node counts once, and a self-edge adds nothing" {
+  answer = explain(graph_of("a-x x-a=2 x-x=50 x-b"), ["b", "a", "b"], 3)
+  expect answer.nodes == ["b", "x", "a"] and strengths_of(answer) == "b-x-a (0.75)"
+  expect answer.edges == [Edge { from: "b", to: "x" }, Edge { from: "x", to: "a", weight: 3.0 }]
+}
+
+test "names are compared exactly, and may be empty" {
+  edges = [Edge { from: "a", to: "" }, Edge { from: "", to: "a " }, Edge { from: "A", to: "A" }]
+  answer = explain(Graph.new(edges), ["a", "a ", "A"], 3, excluded: [" "])
+  expect answer.paths == [Connection { nodes: ["a", "", "a "], strength: 0.5 }]
+  expect answer.gaps == [
+    Gap { from: "a", to: "A", reason: :unconnected },
+    Gap { from: "a ", to: "A", reason: :unconnected },
+  ]
+}
+
+test "free direct edges come strongest first, and go with the path that made them free" {
+  graph = graph_of("a-b=8 b-x-c=4 a-c=0.25 b-c=0.5")
+  answer = explain(graph, ["a", "b", "c"], 4, cutoff: each(0.0, 0.25))
+  expect strengths_of(answer) == "a-b (8) b-x-c (2) b-c (0.5) a-c (0.25)"
+
+  short = explain(graph, ["a", "b", "c"], 4, cutoff: 0.5)
+  expect strengths_of(short) == "a-b (8)"
+  expect short.gaps == [
+    Gap { from: "a", to: "c", reason: :crowded_out },
+    Gap { from: "b", to: "c", reason: :crowded_out },
+  ]
+}
