@@ -6,6 +6,7 @@ import ./cutoff { Cutoff }
 import ./gaps { Gap, find_gaps }
 import ./groups
 import ./question { Question }
+import ./ranking { count_new }
 import ./search
 import ./selection { select }
 import ./walks { could_be_added, is_query_path, is_whole }

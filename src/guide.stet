@@ -4,7 +4,7 @@ part proofs/guide
 
 import ./groups { Groups }
 import ./question { Question }
-import ./search { count_new }
+import ./ranking { count_new }
 import ./weighted { Graph, Node, StepCost }
 
 // A guide's costs are rounded down to multiples of this, and counted in them. They're still lower

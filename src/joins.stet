@@ -11,7 +11,7 @@ part proofs/joins
 import ./groups { Groups, groups_within, joins }
 import ./guide { GroupGuide, rough_unit }
 import ./question { Question }
-import ./search { can_add, count_new, in_query_order, score }
+import ./ranking { can_add, count_new, in_query_order, score }
 import ./sweep { Course }
 import ./weighted { Graph, Node }
 

@@ -19,7 +19,8 @@ import ./approaches { Approaches, Branch }
 import ./guide { Guide, Lookahead, first_stop, rough_unit }
 import ./joins { best_join, crowding }
 import ./question { Question }
-import ./weighted { Graph, Node, StepCost, scaled_log }
+import ./ranking { can_add, count_new, in_query_order, score }
+import ./weighted { Graph, Node, StepCost }
 
 // How many watched nodes make it worth listing the approaches. Most searches end with fewer.
 const watch_limit = 4
@@ -113,11 +114,6 @@ fn repeated_nodes(walk: [Node]) -> List<Node> {
   visits.keys().filter(node => visits[node] > 1)
 }
 
-pub fn in_query_order(question: Question, path: [Node]) -> List<Node> {
-  earlier = question.query.first_where(node => path.has(node))
-  if earlier == path.first() { path } else { path.reversed() }
-}
-
 fn Search.best_walk(edit self) -> List<Node>? {
   claim if result is some(path) { can_add(@question, @shown, path) and @graph.has_walk(path) }
   claim if result is none and @approaches is none { is_exhausted(@graph, @question, @shown) }
@@ -172,10 +168,6 @@ fn Search.could_win(self, bound: i128) -> Bool {
   best = @best else return true
   bound < best.bound
 }
-
-// The negated logarithm of strength per new node, so lower is better. A trail with no new node has
-// one still to come.
-pub fn score(cost: i128, new_nodes: Int) -> i128 { cost + scaled_log(F64(max(new_nodes, 1))) }
 
 fn Search.room(self) -> Int { @question.budget - @shown.size }
 
@@ -352,14 +344,6 @@ fn Search.nodes_of(self, trail: Trail) -> List<Node> {
 }
 
 // The claims above are written in these terms.
-
-pub spec fn count_new(shown: Set<Node>, path: [Node]) -> Int {
-  path.count(node => not shown.has(node))
-}
-
-pub spec fn can_add(question: Question, shown: Set<Node>, path: [Node]) -> Bool {
-  question.admits(path) and shown.size + count_new(shown, path) <= question.budget
-}
 
 // Whether no path with a new node fits, of those that the search looks at.
 pub spec fn is_exhausted(graph: Graph, question: Question, shown: Set<Node>) -> Bool {

@@ -6,6 +6,7 @@ import ./cutoff { Cutoff, is_free, is_joining }
 import ./guide { Guide }
 import ./joins { best_join }
 import ./question { Question }
+import ./ranking { can_add, count_new }
 import ./search
 import ./walks { is_whole }
 import ./weighted { Graph, Node }
@@ -135,7 +136,7 @@ fn Selection.is_too_weak(self, graph: Graph, cutoff: Cutoff, path: [Node]) -> Bo
 // Adds a path, and then the direct links that it makes free.
 fn Selection.choose(edit self, graph: Graph, question: Question, path: [Node]) {
   proved require @obeys(graph, question)
-  proved require search.can_add(question, @shown, path), graph.has_path(path)
+  proved require can_add(question, @shown, path), graph.has_path(path)
   claim @obeys(graph, question) and @extends(old self)
   claim if (old self).knows_strongest(graph) { @knows_strongest(graph) }
   claim is_one_round_on(@paths, old @paths, path)
@@ -158,7 +159,7 @@ fn Selection.choose(edit self, graph: Graph, question: Question, path: [Node]) {
 
 fn Selection.add(edit self, graph: Graph, path: [Node]) {
   claim if (old self).knows_strongest(graph) { @knows_strongest(graph) }
-  claim @shown.size <= old @shown.size + search.count_new(old @shown, path)
+  claim @shown.size <= old @shown.size + count_new(old @shown, path)
   claim every node in old @shown { @shown.has(node) }
   claim @paths == old @paths + [path]
 
@@ -171,7 +172,7 @@ fn Selection.add(edit self, graph: Graph, path: [Node]) {
 // The edges between shown query nodes, strongest first. They need no new node, so the search passes
 // over them, but an explanation that left out a direct link would mislead.
 fn direct_links(graph: Graph, question: Question, shown: Set<Node>) -> List<List<Node>> {
-  claim every link in result { question.admits(link) and search.count_new(shown, link) == 0 }
+  claim every link in result { question.admits(link) and count_new(shown, link) == 0 }
   claim every link in result { graph.has_path(link) }
 
   query = Set.of(question.query.filter(node => shown.has(node)))

@@ -8,7 +8,7 @@
 import ./groups { Groups }
 import ./guide { GroupGuide, rough_unit }
 import ./question { Question }
-import ./search { score }
+import ./ranking { score }
 import ./weighted { Graph, Node }
 
 // How many new nodes a scouting sweep looks ahead. More would cost more time than it saves.

@@ -15,7 +15,7 @@ proof fn nothing_more_fits(graph: Graph, question: Question, shown: Set<Node>, n
   } by {
     numbers = path.map(name => graph.number(name))
     prove every at, name in path { graph.names.position(name) == numbers[at] }
-    prove search.count_new(shown, numbers) == path.count(name => not names.has(name))
+    prove count_new(shown, numbers) == path.count(name => not names.has(name))
     search.no_path_fits(graph, question, shown, numbers)
   }
 }

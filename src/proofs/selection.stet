@@ -15,7 +15,7 @@ fn opening(graph: Graph, question: Question) -> Selection? {
 
 fn Selection.after_choosing(self, graph: Graph, question: Question, path: [Node]) -> Selection {
   proved require @obeys(graph, question)
-  proved require search.can_add(question, @shown, path), graph.has_path(path)
+  proved require can_add(question, @shown, path), graph.has_path(path)
 
   var next = self
   next.choose(graph, question, path)
