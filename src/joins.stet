@@ -15,8 +15,21 @@ import ./ranking { can_add, count_new, in_query_order, score }
 import ./sweep { Course }
 import ./weighted { Graph, Node }
 
-// How many settled trails for each node make it worth sweeping. Most searches settle under one.
-pub const crowding = 3
+// Trails have piled up once a search has settled more than this many for each node of the graph.
+// Most searches settle under one.
+pub const pile_up_per_node = 3
+
+// When a search turns to the sweep. Tests use `:not_at_all` to learn what a sweep should find.
+pub type Sweeping = at_once | if_trails_pile_up | not_at_all
+
+// How many trails to settle before sweeping.
+fn Sweeping.trail_limit(self, graph: Graph) -> Int {
+  match self {
+    :at_once => 0
+    :if_trails_pile_up => pile_up_per_node * graph.names.size
+    :not_at_all => Int.max_value()
+  }
+}
 
 // A walk from a query node, which may yet reach one in another group.
 type Trail {
@@ -48,13 +61,12 @@ type Search {
 }
 
 // Returns the best such path that keeps within the budget. It runs from the earlier of its query
-// nodes to the later. `patience` is how many trails to settle for each node of the graph before
-// sweeping.
+// nodes to the later.
 pub fn best_join(
   graph: Graph,
   question: Question,
   shown: Set<Node>,
-  patience: Int = crowding,
+  sweeping: Sweeping = :if_trails_pile_up,
 ) -> List<Node>? {
   claim if result is some(path) { can_add(question, shown, path) and graph.has_path(path) }
   claim if result is some(path) { not joins(graph, shown, path[0], path[path.size - 1]) }
@@ -63,6 +75,7 @@ pub fn best_join(
   if question.query.all(node => groups[node] == groups[question.query[0]]) { return none }
 
   guide = GroupGuide.new(graph, question, shown, groups)
+  trail_limit = sweeping.trail_limit(graph)
   spec labels = groups
   var search = Search { graph, question, shown, groups, guide }
   search.start()
@@ -70,7 +83,7 @@ pub fn best_join(
     invariant search.is_sound()
 
     if search.is_worth_following(candidate) { search.extend(candidate.trail) }
-    if search.route is none and search.settled.size > patience * graph.names.size {
+    if search.route is none and search.settled.size > trail_limit {
       course = Course { graph, question, shown, groups: search.groups, guide: search.guide }
       search.route = try course.best_route()
       search.start()

@@ -12,12 +12,17 @@
 // more than a few, a trail has to keep to the listed approaches until its first new node. There are
 // only polynomially many of those, and one of the best paths is always left. Each approach also
 // says what the way back beside it costs, so that few of them are ever followed.
+//
+// On a long graph, there can also be a trail to each node for every count of new nodes. The search
+// in joins.stet copes with that by sweeping, but it only finds joining paths. While nothing is
+// shown, every path is one of those. So if the trails for a question's first path pile up, this
+// search hands over to that one.
 
 part proofs/search
 
 import ./approaches { Approaches, Branch }
 import ./guide { Guide, Lookahead, first_stop, rough_unit }
-import ./joins { best_join, crowding }
+import ./joins { best_join, pile_up_per_node }
 import ./question { Question }
 import ./ranking { can_add, count_new, in_query_order, score }
 import ./weighted { Graph, Node, StepCost }
@@ -52,7 +57,9 @@ type Search {
   // How many trails to hold before looking ahead. That takes several passes over the graph, which
   // few searches need. Without it, one between two leaves of a hub would try every trail that leads
   // away from the hub, since the guide expects each to come back.
-  patience: Int,
+  look_ahead_after: Int,
+  // How many settled trails make it hand over to the joining search, if nothing is shown yet.
+  hand_over_at: Int,
   lookahead: Lookahead? = none,
   watched: List<Node> = [],
   approaches: Approaches? = none,
@@ -73,7 +80,16 @@ pub fn best_path(graph: Graph, question: Question, guide: Guide, shown: Set<Node
   claim if result is some(path) { can_add(question, shown, path) and graph.has_path(path) }
   claim if result is none { is_exhausted(graph, question, shown) }
 
-  Search { graph, question, guide, shown, patience: graph.names.size }.run()
+  Search.new(graph, question, guide, shown).run()
+}
+
+fn Search.new(graph: Graph, question: Question, guide: Guide, shown: Set<Node>) -> Search {
+  proved require guide.knows_every_finish(graph, question)
+
+  // The two searches break ties differently, so moving the hand-over can change an answer.
+  node_count = graph.names.size
+  hand_over_at = pile_up_per_node * (node_count + 1)
+  Search { graph, question, guide, shown, look_ahead_after: node_count, hand_over_at }
 }
 
 fn Search.run(take self) -> List<Node>? {
@@ -83,21 +99,37 @@ fn Search.run(take self) -> List<Node>? {
 
   claim if result is none { is_exhausted(old @graph, old @question, old @shown) }
 
+  @start()
+  if @shown.is_empty() and @advance_until_pile_up() {
+    // The joining search isn't proved to miss nothing, so if it finds no path, this one goes on.
+    if best_join(@graph, @question, @shown, :at_once) is some(path) { return path }
+  }
+
   loop {
-    walk = @best_walk() else {
+    invariant @is_sound() and @misses_nothing()
+
+    if @best_walk() is some(walk) {
+      repeated = repeated_nodes(walk)
+      if repeated.is_empty() { return in_query_order(@question, walk) }
+      @watch(repeated)
+    } else {
       // Only a search without the approaches is proved to miss nothing, so it has the last word.
       // Where earlier paths chose the shown nodes, a walk means that there's a path to be found.
       if @approaches.take() is none { return none }
-      continue
     }
 
-    repeated = repeated_nodes(walk)
-    if repeated.is_empty() { return in_query_order(@question, walk) }
-
-    // With the approaches to limit the trails, every repeated node can be watched at once.
-    @watched.extend(if @approaches is none { repeated[..1] } else { repeated })
-    if @watched.size == watch_limit { @approaches = Approaches.new(@graph, @question, @shown) }
+    @start()
   }
+}
+
+fn Search.watch(edit self, repeated: [Node]) {
+  // With the approaches to limit the trails, every repeated node can be watched at once.
+  @watched.extend(if @approaches is none { repeated[..1] } else { repeated })
+
+  // Until the approaches are listed, the count goes up by one, so it can't skip the limit. `>=`
+  // would list them again for each later walk, even after `run` had dropped them to have the last
+  // word.
+  if @watched.size == watch_limit { @approaches = Approaches.new(@graph, @question, @shown) }
 }
 
 // In the order of their first visits.
@@ -114,31 +146,50 @@ fn repeated_nodes(walk: [Node]) -> List<Node> {
   visits.keys().filter(node => visits[node] > 1)
 }
 
+// Goes on to the end of the search, and returns the winner, which may repeat a node.
 fn Search.best_walk(edit self) -> List<Node>? {
+  proved require @is_sound(), @misses_nothing()
   claim if result is some(path) { can_add(@question, @shown, path) and @graph.has_walk(path) }
   claim if result is none and @approaches is none { is_exhausted(@graph, @question, @shown) }
 
-  @start()
-  while @queue.pop(is_more_promising) is some(candidate) and @could_win(candidate.bound) {
-    invariant @is_sound()
-    invariant @misses_nothing()
-
-    if not @is_redundant(candidate.trail) { @extend(candidate.trail) }
-    if @lookahead is none and @settled.size + @queue.size > @patience {
-      @lookahead = @guide.look_ahead(@graph, @question, @shown)
-      @start()
-    }
-
-    // While nothing is shown, every path is a joining path, and that search copes with more trails.
-    if @shown.is_empty()
-        and @settled.size / crowding > @patience
-        and best_join(@graph, @question, @shown, patience: 0) is some(path) {
-      return path
-    }
+  while @advance() {
+    invariant @is_sound() and @misses_nothing()
   }
 
   proof nothing_is_left(self)
   @nodes_of((try @best).trail)
+}
+
+// Goes on until it's time to hand over. Returns false if the search comes to its end first.
+fn Search.advance_until_pile_up(edit self) -> Bool {
+  proved require @is_sound(), @misses_nothing()
+  claim @is_sound() and @misses_nothing()
+
+  while @advance() {
+    invariant @is_sound() and @misses_nothing()
+
+    if @settled.size >= @hand_over_at { return true }
+  }
+
+  false
+}
+
+// Follows the most promising trail. Returns false if none is left that could win.
+inline fn Search.advance(edit self) -> Bool {
+  proved require @is_sound(), @misses_nothing()
+  claim @is_sound() and @misses_nothing()
+  claim result or @best is not none or @queue.items().is_empty()
+
+  candidate = @queue.pop(is_more_promising) else return false
+  if not @could_win(candidate.bound) { return false }
+
+  if not @is_redundant(candidate.trail) { @extend(candidate.trail) }
+  if @lookahead is none and @settled.size + @queue.size > @look_ahead_after {
+    @lookahead = @guide.look_ahead(@graph, @question, @shown)
+    @start()
+  }
+
+  true
 }
 
 // Forgets every trail, and sets out from the query nodes.

@@ -51,7 +51,9 @@ test "a search between two leaves of a hub gives up on the rest of the graph" {
   question = Question.new(graph, ["0", "1"], 20, [])
   guide = Guide.new(graph, question)
   shown = Set.of([0, 1, 2])
-  var search = Search { graph, question, guide, shown, patience: 10 }
+  var search = Search.new(graph, question, guide, shown)
+  search.look_ahead_after = 10
+  search.start()
   expect search.best_walk() is none
   expect search.settled.map(trail => trail.node) == [0, 2]
 }
@@ -75,7 +77,8 @@ fn best_gain(graph: Graph, question: Question, shown: Set<Node>, path: List<Node
 }
 
 test "no path beats the one that's found, whichever nodes are shown" {
-  patience = each(0, Int.max_value())
+  // It looks ahead and hands over almost at once, or never.
+  (look_ahead_after, hand_over_at) = each((0, 3), (Int.max_value(), Int.max_value()))
   keeps_to_approaches = each(false, true)
   for seed in 0..4000 {
     var rng = random.new(seed)
@@ -89,7 +92,7 @@ test "no path beats the one that's found, whichever nodes are shown" {
     expected = question.query.map(node => best_gain(graph, question, shown, [node])).max()
     var gain = 0.0
     guide = Guide.new(graph, question)
-    var search = Search { graph, question, guide, shown, patience }
+    var search = Search { graph, question, guide, shown, look_ahead_after, hand_over_at }
     if keeps_to_approaches { search.approaches = Approaches.new(graph, question, shown) }
     if search.run() is some(path) {
       expect Set.of(path).size == path.size
@@ -115,8 +118,8 @@ test "keeping to the approaches loses nothing in any round of a question" {
     guide = Guide.new(graph, question)
     var shown = Set<Node>()
     while best_path(graph, question, guide, shown) is some(path) {
-      approaches = Approaches.new(graph, question, shown)
-      search = Search { graph, question, guide, shown, patience: 50, approaches }
+      var search = Search.new(graph, question, guide, shown)
+      search.approaches = Approaches.new(graph, question, shown)
       expect search.run() is some(kept)
         and (gain_of(graph, shown, kept) / gain_of(graph, shown, path) - 1.0).abs() <= 1e-9
       shown.extend(path)

@@ -3,9 +3,6 @@ import ./groups { groups_within }
 import ./joins { best_join }
 import ./weighted { Edge }
 
-// A search with this much patience never sweeps, so it says what a sweep should find.
-const endless = 1 << 30
-
 type Case { graph: Graph, question: Question, shown: Set<Node> }
 
 // A line whose longer edges are mostly weaker, with some of its nodes shown and a few excluded. A
@@ -39,8 +36,10 @@ fn Case.score_of(self, path: List<Node>?) -> i128? {
 // Returns how many new nodes the best path has.
 fn Case.check(self, stride: Int) -> Int {
   Case { graph, question, shown } = self
-  expected = @score_of(best_join(graph, question, shown, endless))
-  expect @score_of(best_join(graph, question, shown, patience: 0)) == expected
+
+  // The search that never sweeps says what a sweep should find.
+  expected = @score_of(best_join(graph, question, shown, :not_at_all))
+  expect @score_of(best_join(graph, question, shown, :at_once)) == expected
 
   groups = groups_within(graph, shown, question.query)
   guide = GroupGuide.new(graph, question, shown, groups)
@@ -49,7 +48,7 @@ fn Case.check(self, stride: Int) -> Int {
 
   route = found else return 0
   on_route = question.only_through(shown.union(Set.of(route)))
-  path = best_join(graph, on_route, shown, endless)
+  path = best_join(graph, on_route, shown, :not_at_all)
   expect @score_of(path) == expected
   expect path?.count(node => not shown.has(node)) == route.size
   route.size
