@@ -1,9 +1,12 @@
-// Finds the new nodes of the best joining path, where there are too many trails to keep.
+// Finds the route of the best joining path, where there are too many trails to keep. A path's route
+// is its new nodes, in order.
 //
 // On a long graph whose strongest path doesn't fit, a node can have a best trail for each of
 // thousands of counts of new nodes. A sweep takes one count at a time, as Bellman and Ford's
-// algorithm does. So it needs no queue for the new nodes, and holds just one trail to each node. To
-// find its way back, it notes a waypoint now and then, and a later sweep fills in between those.
+// algorithm does. So it needs no queue for the new nodes, and holds just one trail to each node.
+//
+// Remembering the route of every trail would take too much memory. So a trail remembers only a few
+// of its new nodes, which are its waypoints, and a later sweep fills in between the winner's.
 
 import ./groups { Groups }
 import ./guide { GroupGuide, rough_unit }
@@ -21,29 +24,40 @@ pub data Course {
   shown: read Set<Node>,
   groups: read Groups,
   guide: read GroupGuide,
-  // How many new nodes there are from one waypoint to the next.
+  // How many new nodes there are from one waypoint to the next, in a thorough sweep.
   stride: Int = 128,
 }
 
-// What a sweep keeps at each stride.
+// What a sweep is for. `Sweep.apply` has all that they do differently.
 type Pass =
-  // The most promising trail. That soon finds some path, whose score rules out many trails.
+  // Soon finds some path, whose score rules out many trails.
   | scouting
-  // Every trail, so that it finds the best path's waypoints.
+  // Finds the best path's score, and a waypoint at each stride.
   | thorough
-  // The trail to the next of these waypoints. That leaves few enough to note every new node.
+  // Finds the route of the path with these waypoints.
   | tracing(List<Node>)
 
-// A walk from the sweep's group. `mark` is the position in `Sweep.marks` of its last noted node.
-type Trail { node: Node, cost: i128, mark: Size? }
+// A walk from the sweep's group. `last_waypoint` is a position in `Sweep.waypoints`.
+type Trail { node: Node, cost: i128, last_waypoint: Size? }
 
-type Mark { node: Node, previous: Size? }
+type Waypoint { node: Node, previous: Size? }
 
 // The cheapest trail to a node, and how many new nodes it had before its last step.
-type Arrival { cost: i128 = 0, mark: Size? = none, after: Int = -1 }
+type Arrival { cost: i128, last_waypoint: Size?, new_nodes: Int }
 
-// A path to another group, and those of its new nodes that were noted.
-type Finish { score: i128, noted: List<Node> }
+// What a node holds until a trail gets there, which any trail beats on both counts. An optional
+// would cost the innermost loop another test.
+const unreached = Arrival {
+  cost: i128.max_value(),
+  last_waypoint: none,
+  new_nodes: Int.max_value(),
+}
+
+// A path to another group.
+type Finish { score: i128, last_waypoint: Size? }
+
+// The best path that a sweep found.
+type Winner { group: Node, score: i128, waypoints: List<Node> }
 
 type Sweep {
   course: read Course,
@@ -52,42 +66,47 @@ type Sweep {
   // The score of a path that costs nothing, for each count of new nodes that fits.
   base_scores: List<i128>,
   // Only a path with a lower score is of any use.
-  ceiling: i128,
+  limit: i128,
   // How many new nodes the trails that are being followed have.
   new_nodes: Int = 0,
   arrivals: List<Arrival>,
-  // Arrivals after fewer new nodes than this are forgotten.
-  since: Int = 0,
+  // Arrivals with fewer new nodes than this are forgotten, and keep no trail out.
+  remembers_from: Int = 0,
   // The new nodes that these trails have stepped onto.
   reached: List<Node> = [],
   // Their steps onto shown nodes, which are followed before the count goes up.
   free: Heap<Trail> = Heap(),
-  marks: List<Mark> = [],
-  best: Trail? = none,
+  waypoints: List<Waypoint> = [],
+  best: Finish? = none,
 }
 
-// The new nodes of the best path between groups, in order, or none if no path fits.
+// The route of the best path between groups, or none if no path fits.
 pub fn Course.best_route(self) -> List<Node>? {
   // A path is as strong in both directions, so none has to start from the last group.
-  var origins = Set.of(@groups.values()).keys(), ceiling = i128.max_value()
+  var origins = Set.of(@groups.values()).keys(), limit = i128.max_value()
   _ = origins.pop()
   for group in origins {
-    if @sweep(group, :scouting, ceiling) is some(finish) { ceiling = finish.score + 1 }
+    if @sweep(group, :scouting, limit) is some(scouted) { limit = scouted.limit_to_match() }
   }
 
-  var winner: (Node, List<Node>)? = none
+  var best: Winner? = none
   for group in origins {
-    finish = @sweep(group, :thorough, ceiling) else continue
-    ceiling = finish.score
-    winner = (group, finish.noted)
+    winner = @sweep(group, :thorough, limit) else continue
+    limit = winner.score
+    best = winner
   }
 
-  (group, waypoints) = try winner
-  traced = @sweep(group, :tracing(waypoints), ceiling + 1) else panic("a path has these waypoints")
-  traced.noted
+  chosen = try best
+  traced = @sweep(chosen.group, :tracing(chosen.waypoints), chosen.limit_to_match())
+    else panic("a path has these waypoints")
+  traced.waypoints
 }
 
-fn Course.sweep(self, group: Node, pass: Pass, ceiling: i128) -> Finish? {
+// The lowest limit that lets a later sweep find this path again. It may be the best there is, and a
+// sweep only finds a path whose score is below its limit.
+fn Winner.limit_to_match(self) -> i128 { @score + 1 }
+
+fn Course.sweep(self, group: Node, pass: Pass, limit: i128) -> Winner? {
   node_count = @graph.names.size
   room = min(@question.budget, node_count) - @shown.size
   Sweep {
@@ -95,19 +114,18 @@ fn Course.sweep(self, group: Node, pass: Pass, ceiling: i128) -> Finish? {
     group,
     is_new: List.filled_by(node_count, node => not @shown.has(node)),
     base_scores: List.filled_by(room + 1, new_nodes => score(0, new_nodes)),
-    ceiling,
-    arrivals: List.filled(node_count, Arrival {}),
+    limit,
+    arrivals: List.filled(node_count, unreached),
   }.run(pass)
 }
 
-fn Sweep.run(take self, pass: Pass) -> Finish? {
+fn Sweep.run(take self, pass: Pass) -> Winner? {
   for node, group in @course.groups {
     if group == @group {
-      @offer(Trail { node, cost: @course.graph.start_cost(node), mark: none })
+      @offer(Trail { node, cost: @course.graph.start_cost(node), last_waypoint: none })
     }
   }
 
-  stride = if pass is :scouting { scouting_stride } else { @course.stride }
   var trails = List<Trail>()
   loop {
     while @free.pop(is_cheaper) is some(trail) {
@@ -118,33 +136,82 @@ fn Sweep.run(take self, pass: Pass) -> Finish? {
     @new_nodes += 1
     trails.clear()
     for node in @reached {
-      trails.push(Trail { node, cost: @arrivals[node].cost, mark: @arrivals[node].mark })
+      Arrival { cost, last_waypoint, .. } = @arrivals[node]
+      trails.push(Trail { node, cost, last_waypoint })
     }
 
     @reached.clear()
-    is_at_stride = @new_nodes % stride == 0
-    if is_at_stride { @thin_out(edit trails, pass) }
-    if is_at_stride or pass is :tracing(_) { @note(edit trails) }
+    @apply(pass, edit trails)
     for trail in trails { @follow(trail) }
   }
 
-  Finish { score: @ceiling, noted: @noted_on(try @best) }
+  finish = try @best
+  Winner { group: @group, score: finish.score, waypoints: @waypoints_of(finish) }
 }
 
 fn is_cheaper(a: Trail, b: Trail) -> Bool { a.cost < b.cost }
 
+// Decides which of the trails that have just reached a new node go on, and which remember it.
+fn Sweep.apply(edit self, pass: Pass, edit trails: List<Trail>) {
+  is_at_stride = @new_nodes % @course.stride == 0
+  match pass {
+    :scouting => if @new_nodes % scouting_stride == 0 {
+      most_promising = trails.min_by(trail => @bound(trail) else i128.max_value())?.node
+      @keep_only(most_promising, edit trails)
+    }
+    :thorough => if is_at_stride { @add_waypoints(edit trails) }
+    :tracing(waypoints) => {
+      // Keeping to the waypoints leaves so few trails that each can remember its whole route.
+      if is_at_stride {
+        @keep_only(waypoints.get(@new_nodes / @course.stride - 1), edit trails)
+      }
+
+      @add_waypoints(edit trails)
+    }
+  }
+}
+
+// Drops every trail but the one to `node`, and forgets where they've all been.
+//
+// It's scouting that needs to forget. The trails that it drops may have been cheaper to the nodes
+// ahead, and would keep the last one out of them, so that it found no path. Tracing keeps the best
+// path, which no dropped trail was cheaper than, so there it can only change how a tie falls.
+fn Sweep.keep_only(edit self, node: Node?, edit trails: List<Trail>) {
+  trails.retain(trail => trail.node == node)
+  @remembers_from = @new_nodes
+}
+
+// Gives each trail a waypoint at its end.
+fn Sweep.add_waypoints(edit self, edit trails: [Trail]) {
+  for edit trail in trails {
+    @waypoints.push(Waypoint { node: trail.node, previous: trail.last_waypoint })
+    trail.last_waypoint = @waypoints.size - 1
+  }
+}
+
+fn Sweep.waypoints_of(self, finish: Finish) -> List<Node> {
+  var nodes = List<Node>(), position = finish.last_waypoint
+  while position is some(at) {
+    nodes.push(@waypoints[at].node)
+    position = @waypoints[at].previous
+  }
+
+  nodes.reversed()
+}
+
 // Keeps a trail if it's the cheapest to its node. The earlier ones had no more new nodes.
 inline fn Sweep.offer(edit self, trail: Trail) {
   edit held = @arrivals[trail.node]
-  if held.cost <= trail.cost and held.after >= @since { return }
+  if held.cost <= trail.cost and held.new_nodes >= @remembers_from { return }
 
   if not @is_new[trail.node] {
     @free.push(trail, is_cheaper)
-  } else if held.after != @new_nodes {
+  } else if held.new_nodes != @new_nodes {
+    // This is the first trail to get there with so many new nodes.
     @reached.push(trail.node)
   }
 
-  held = Arrival { cost: trail.cost, mark: trail.mark, after: @new_nodes }
+  held = Arrival { cost: trail.cost, last_waypoint: trail.last_waypoint, new_nodes: @new_nodes }
 }
 
 // Tries each step from a trail's end, unless it has finished or can't win.
@@ -153,10 +220,10 @@ fn Sweep.follow(edit self, trail: Trail) {
   is_at_start = is_at_query and @course.groups[trail.node] == @group
   if not is_at_start {
     bound = @bound(trail) else return
-    if bound >= @ceiling { return }
+    if bound >= @limit { return }
     if is_at_query {
-      @best = trail
-      @ceiling = bound
+      @best = Finish { score: bound, last_waypoint: trail.last_waypoint }
+      @limit = bound
       return
     }
   }
@@ -173,34 +240,4 @@ fn Sweep.bound(self, trail: Trail) -> i128? {
   guide = @course.guide
   base = try @base_scores.get(@new_nodes + (try guide.new_nodes.least(trail.node, @group)))
   base + trail.cost + i128(try guide.costs.least(trail.node, @group)) * rough_unit
-}
-
-fn Sweep.thin_out(edit self, edit trails: List<Trail>, pass: Pass) {
-  kept = match pass {
-    :scouting => trails.min_by(trail => @bound(trail) else i128.max_value())?.node
-    :thorough => return
-    :tracing(waypoints) => waypoints.get(@new_nodes / @course.stride - 1)
-  }
-
-  trails.retain(trail => trail.node == kept)
-
-  // A trail that was dropped mustn't stand in the way of the one that's kept.
-  @since = @new_nodes
-}
-
-fn Sweep.note(edit self, edit trails: [Trail]) {
-  for edit trail in trails {
-    @marks.push(Mark { node: trail.node, previous: trail.mark })
-    trail.mark = @marks.size - 1
-  }
-}
-
-fn Sweep.noted_on(self, trail: Trail) -> List<Node> {
-  var nodes = List<Node>(), mark = trail.mark
-  while mark is some(at) {
-    nodes.push(@marks[at].node)
-    mark = @marks[at].previous
-  }
-
-  nodes.reversed()
 }

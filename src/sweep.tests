@@ -63,6 +63,20 @@ test "a sweep finds the best joining path, however far apart its waypoints are" 
   expect sizes.count(size => size > 2 * scouting_stride) >= 20
 }
 
+// A scout that finds nothing leaves the answer right, and only makes the thorough sweep slow.
+test "scouting finds some path whenever one fits, though the trails it dropped were in the way" {
+  set_time_limit(120s)
+  var rng = random.new(2)
+  for _ in 0..1000 {
+    Case { graph, question, shown } = line_case(edit rng, 50 + rng.below(150))
+    groups = groups_within(graph, shown, question.query)
+    guide = GroupGuide.new(graph, question, shown, groups)
+    course = Course { graph, question, shown, groups, guide }
+    scouted = groups.any((_, group) => course.sweep(group, :scouting, i128.max_value()) is not none)
+    expect scouted == (best_join(graph, question, shown, :not_at_all) is not none)
+  }
+}
+
 // `stet test --for 5m` tries new seeds here.
 test "a sweep finds the best of paths with hundreds of nodes, for any seed" (seed: Int) {
   set_time_limit(120s)
