@@ -8,8 +8,9 @@
 // Suurballe's algorithm finds the cheapest pairs, for one u and every v, in two passes over the
 // shown nodes.
 
+import ./costs { StepCost }
 import ./question { Question }
-import ./weighted { Graph, Node, StepCost }
+import ./weighted { Graph, Node }
 
 // If any path brings a new node, then one of the best begins with a new node or with one of these.
 // They form a tree, in which each branch is keyed by the one before it and the node that it adds.

@@ -1,7 +1,8 @@
 // Says when a path is too weak to spend any of the budget on.
 
+import ./costs { scaled_log }
 import ./groups { joins }
-import ./weighted { Graph, Node, scaled_log }
+import ./weighted { Graph, Node }
 
 // The cost of one part in 10^9, which is more than rounding can come to between two paths of a
 // million nodes. Allowing for it keeps a path that's exactly at the cutoff.

@@ -2,10 +2,11 @@
 
 part proofs/guide
 
+import ./costs { StepCost }
 import ./groups { Groups }
 import ./question { Question }
 import ./ranking { count_new }
-import ./weighted { Graph, Node, StepCost }
+import ./weighted { Graph, Node }
 
 // A guide's costs are rounded down to multiples of this, and counted in them. They're still lower
 // bounds, and they fit in half the memory, which is what a guide spends its time waiting for.

@@ -1,8 +1,9 @@
 // What every search asks of a path that might be added next: whether it's allowed, how it ranks,
 // and which way it runs.
 
+import ./costs { scaled_log }
 import ./question { Question }
-import ./weighted { Node, scaled_log }
+import ./weighted { Node }
 
 // The negated logarithm of strength per new node, so lower is better. A trail with no new node has
 // one still to come.

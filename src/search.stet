@@ -21,11 +21,12 @@
 part proofs/search
 
 import ./approaches { Approaches, Branch }
+import ./costs { StepCost }
 import ./guide { Guide, Lookahead, first_stop, rough_unit }
 import ./joins { best_join, pile_up_per_node }
 import ./question { Question }
 import ./ranking { can_add, count_new, in_query_order, score }
-import ./weighted { Graph, Node, StepCost }
+import ./weighted { Graph, Node }
 
 // How many watched nodes make it worth listing the approaches. Most searches end with fewer.
 const watch_limit = 4

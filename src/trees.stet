@@ -3,10 +3,11 @@
 // A smallest tree is made of smaller ones that are smallest too. Only those that could be a piece
 // of it are weighed. Two pieces never overlap, or there would be a smaller tree still.
 
+import ./costs { StepCost }
 import ./pieces { Piece, PieceCosts, PieceSet }
 import ./question { Question }
 import ./tree_sizes { EdgeCount, Subset, Tree, fewest_edges, forks_of }
-import ./weighted { Graph, Node, StepCost }
+import ./weighted { Graph, Node }
 
 // One way to make a piece out of others. Its cost leaves out the total weight of the piece's own
 // node, which is counted once, by the step that leaves it. So the tips' total weights are counted

@@ -3,18 +3,11 @@
 part proofs/weighted
 
 import graph { Network }
-
-// Costs are whole numbers, with this many to a halving of strength. So their sums are exact, and
-// equally strong paths tie in whatever order their steps come. Otherwise a search would redo its
-// work for each rounding error. A step's cost is right to 4 parts in 10^16, which keeps the
-// comparison of two paths of a million steps within one part in 10^9.
-const halving_cost = 1 << 52
+import ./costs { StepCost, scaled_log }
+import ./sums { Sum }
 
 // A node's number. Nodes are numbered from 0, in the order that the edges first name them.
 pub type Node = Int
-
-// What a step costs. No two weights are 2^12 halvings apart, so it fits. A path's cost is an i128.
-pub type StepCost = u64
 
 // An edge has no direction. A greater weight means a closer relationship.
 pub data Edge { from: Text, to: Text, weight: F64 = 1.0 }
@@ -83,7 +76,7 @@ pub fn Graph.new(edges: [Edge]) -> Graph fails GraphError {
     if from != to { weights.get_or_insert(ends(from, to), 0.0) += edge.weight }
   }
 
-  var sums = List.filled(names.size, Sum {})
+  var sums = List.filled(names.size, Sum.new())
   for (from, to), weight in weights {
     sums[from].add(weight)
     sums[to].add(weight)
@@ -118,22 +111,6 @@ pub fn Graph.new(edges: [Edge]) -> Graph fails GraphError {
   }
 
   Graph { names, weights, totals, log_totals, network, outward_costs, inward_costs }
-}
-
-// A sum of weights, and what rounding has taken from it. A weight that's too light to change a sum
-// still counts, since a long path can pass a great many of them.
-type Sum { rounded: F64 = 0.0, lost: F64 = 0.0 }
-
-fn Sum.add(edit self, weight: F64) {
-  rounded = @rounded + weight
-  @lost += min(@rounded, weight) - (rounded - max(@rounded, weight))
-  @rounded = rounded
-}
-
-// A sum that rounding kept just short of overflowing is left as it is.
-fn Sum.corrected(self) -> F64 {
-  corrected = @rounded + @lost
-  if corrected.is_finite() { corrected } else { @rounded }
 }
 
 fn number(edit names: Set<Text>, name: Str) -> Node {
@@ -212,8 +189,7 @@ internal fn Graph.strength(self, path: [Node]) -> F64 {
   fraction.ldexp(exponent)
 }
 
-// Searches add up costs, which are negated logarithms of strengths, because the strength of a long
-// path underflows. A path costs its first node's `start_cost`, plus the cost of each step.
+// A path costs its first node's `start_cost`, plus the cost of each step.
 internal fn Graph.start_cost(self, node: Node) -> i128 { -i128(@log_totals[node]) }
 
 // The cost of a whole path, which is the same in both directions.
@@ -235,15 +211,6 @@ internal fn Graph.step_costs(self, node: Node) -> [StepCost] {
 // The cost of the step from each of a node's neighbors.
 internal fn Graph.arrival_costs(self, node: Node) -> [StepCost] {
   @inward_costs[@network.graph.first_edge(node)..@network.graph.first_edge(node + 1)]
-}
-
-// What it costs to divide a strength by `value`. The exponent is kept apart, since it would crowd
-// out the last digits of the logarithm of a very large or small value.
-pub fn scaled_log(value: F64) -> Int {
-  (fraction, exponent) = value.frexp()
-  rest =
-    (fraction.log2() * F64(halving_cost)).round().to_int() else panic("it's finite and above 0")
-  exponent * halving_cost + rest
 }
 
 // Claims are written in these terms.

@@ -1,3 +1,5 @@
+import ./costs { halving_cost }
+
 fn edge(from: Str, to: Str, weight: F64 = 1.0) -> Edge { Edge { from, to, weight } }
 
 test "edges between the same nodes add up, whichever way they point" {
