@@ -15,6 +15,9 @@ pub data Edge { from: Text, to: Text, weight: F64 = 1.0 }
 // An edge between numbered nodes.
 pub data Link { from: Node, to: Node, weight: F64 }
 
+// The weight between each two linked nodes, keyed by `ends`.
+type Weights = Map<(Node, Node), F64>
+
 pub type GraphError = bad_weight(Edge) | total_weight_overflows(Text) | too_large
 
 GraphError is Shown {
@@ -31,8 +34,8 @@ GraphError is Shown {
 pub type Graph {
   // A node's number is its position here.
   internal readonly names: Set<Text>,
-  // Keyed by `ends`. An edge's number in the network is its position here.
-  weights: Map<(Node, Node), F64>,
+  // An edge's number in the network is its position here.
+  weights: Weights,
   // The sum of the weights of each node's edges, with its rounding errors put back.
   totals: List<F64>,
   // The `scaled_log` of each of those sums.
@@ -63,26 +66,8 @@ pub fn Graph.new(edges: [Edge]) -> Graph fails GraphError {
     }
   }
 
-  var names = Set<Text>(), weights = Map<(Node, Node), F64>()
-  for at, edge in edges {
-    invariant every seen in edges[..at] { 0.0 < seen.weight < F64.infinity() }
-    invariant every name in names { edges[..at].any(seen => seen.touches(name)) }
-    invariant every seen in edges[..at] { is_recorded(seen, names, weights) }
-    invariant every pair, _ in weights { is_supplied(pair, names, edges) }
-
-    if not (edge.weight.is_finite() and edge.weight > 0.0) { fail :bad_weight(edge) }
-    from = number(edit names, edge.from)
-    to = number(edit names, edge.to)
-    if from != to { weights.get_or_insert(ends(from, to), 0.0) += edge.weight }
-  }
-
-  var sums = List.filled(names.size, Sum.new())
-  for (from, to), weight in weights {
-    sums[from].add(weight)
-    sums[to].add(weight)
-  }
-
-  totals = sums.map(sum => sum.corrected())
+  (names, weights) = merge_edges(edges)
+  totals = total_weights(names.size, weights)
   if totals.find_where(total => not total.is_finite()) is some(node) {
     fail :total_weight_overflows(names.key_at(node))
   }
@@ -100,17 +85,42 @@ pub fn Graph.new(edges: [Edge]) -> Graph fails GraphError {
 
   // A node with no edges has no logarithm, and no path starts at it or passes through it.
   log_totals = totals.map(total => if total > 0.0 { scaled_log(total) } else { 0 })
-  log_weights = weights.map((_, weight) => scaled_log(weight))
-  var outward_costs = List<StepCost>(), inward_costs = List<StepCost>()
-  for node, log_total in log_totals {
-    for at, neighbor in network.successors(node) {
-      log_weight = log_weights[network.out_edges(node)[at]]
-      outward_costs.push(StepCost(i128(log_total) - log_weight))
-      inward_costs.push(StepCost(i128(log_totals[neighbor]) - log_weight))
-    }
+  (outward_costs, inward_costs) = cost_tables(network, weights, log_totals)
+  Graph { names, weights, totals, log_totals, network, outward_costs, inward_costs }
+}
+
+// Numbers the nodes, and adds up the edges between each two. It stops at the first bad weight.
+fn merge_edges(edges: [Edge]) -> (Set<Text>, Weights) fails GraphError {
+  claim if edges.all(edge => 0.0 < edge.weight < F64.infinity()) {
+    succeeds
+  } else {
+    fails :bad_weight(_)
   }
 
-  Graph { names, weights, totals, log_totals, network, outward_costs, inward_costs }
+  claim if succeeds {
+    (every name in result.0 { edges.any(edge => edge.touches(name)) })
+      and (every edge in edges { is_recorded(edge, result.0, result.1) })
+      and every pair, _ in result.1 { is_supplied(pair, result.0, edges) }
+  }
+
+  var names = Set<Text>(), weights: Weights = Map()
+  for at, edge in edges {
+    invariant every seen in edges[..at] { 0.0 < seen.weight < F64.infinity() }
+    invariant every name in names { edges[..at].any(seen => seen.touches(name)) }
+    invariant every seen in edges[..at] { is_recorded(seen, names, weights) }
+    invariant every pair, _ in weights { is_supplied(pair, names, edges) }
+
+    check_weight(edge)
+    from = number(edit names, edge.from)
+    to = number(edit names, edge.to)
+    if from != to { weights.get_or_insert(ends(from, to), 0.0) += edge.weight }
+  }
+
+  (names, weights)
+}
+
+inline fn check_weight(edge: Edge) fails GraphError {
+  if not (edge.weight.is_finite() and edge.weight > 0.0) { fail :bad_weight(edge) }
 }
 
 fn number(edit names: Set<Text>, name: Str) -> Node {
@@ -120,6 +130,38 @@ fn number(edit names: Set<Text>, name: Str) -> Node {
 }
 
 fn ends(a: Node, b: Node) -> (Node, Node) { (min(a, b), max(a, b)) }
+
+fn total_weights(node_count: Int, weights: Weights) -> List<F64> {
+  var sums = List.filled(node_count, Sum.new())
+  for (from, to), weight in weights {
+    sums[from].add(weight)
+    sums[to].add(weight)
+  }
+
+  sums.map(sum => sum.corrected())
+}
+
+// The cost of the step to each of `network.graph.targets`, and of the step back.
+fn cost_tables(
+  network: Network,
+  weights: Weights,
+  log_totals: [Int],
+) -> (List<StepCost>, List<StepCost>) {
+  log_weights = weights.map((_, weight) => scaled_log(weight))
+  var outward = List.filled(network.graph.targets.size, StepCost(0))
+  var inward = List.filled(network.graph.targets.size, StepCost(0))
+  for node, log_total in log_totals {
+    first = network.graph.first_edge(node)
+    edge_numbers = network.out_edges(node)
+    for at, neighbor in network.successors(node) {
+      log_weight = log_weights[edge_numbers[at]]
+      outward[first + at] = StepCost(i128(log_total) - log_weight)
+      inward[first + at] = StepCost(i128(log_totals[neighbor]) - log_weight)
+    }
+  }
+
+  (outward, inward)
+}
 
 internal fn Graph.name(self, node: Node) -> Text {
   claim @names.position(result) == node
@@ -173,7 +215,7 @@ internal fn Graph.strength(self, path: [Node]) -> F64 {
   require path.size >= 2
 
   // Starting from the same end gives the same rounding, whichever end was named first.
-  nodes: List<Node> = if path[0] < path[path.size - 1] { path } else { path.reversed() }
+  nodes: List<Node> = if path[0] < path[path.size - 1] { copy path } else { path.reversed() }
 
   // The exponent is kept apart until the end, since a very small F64 has few digits.
   var fraction = 1.0, exponent = 0

@@ -2,7 +2,7 @@
 
 part of weighted
 
-spec fn is_recorded(edge: Edge, names: Set<Text>, weights: Map<(Node, Node), F64>) -> Bool {
+spec fn is_recorded(edge: Edge, names: Set<Text>, weights: Weights) -> Bool {
   names.position(edge.from) is some(from)
     and names.position(edge.to) is some(to)
     and (from == to or weights.has(ends(from, to)))
