@@ -1,16 +1,21 @@
 // Holds a cost for each of some pieces of a tree, in little more memory than the costs themselves.
-// Usually few nodes have a piece, but where many trees are equally small, every node can have 127.
+// Usually few nodes have a piece, but where many trees are equally small, every node can have one
+// for each subset of the tips.
 
-import ./tree_sizes { Subset }
+import ./tree_sizes { Subset, max_subsets }
 import ./weighted { Node }
 
 // Stands for the smallest trees that join a node to some of the tips.
 pub data Piece { subset: Subset, node: Node }
 
-// There are at most seven tips, so two words have a bit for each of a node's subsets.
-fn Piece.word(self) -> Int { 2 * @node + @subset / 64 }
+const word_bits = 64
 
-fn Piece.bit(self) -> u64 { u64(1) << (@subset % 64) }
+// A node has a bit for each subset of the tips.
+const words_per_node = max_subsets.ceil_div(word_bits)
+
+fn Piece.word(self) -> Int { words_per_node * @node + @subset / word_bits }
+
+fn Piece.bit(self) -> u64 { u64(1) << (@subset % word_bits) }
 
 pub type PieceSet {
   words: List<u64>,
@@ -19,7 +24,7 @@ pub type PieceSet {
 }
 
 pub fn PieceSet.new(node_count: Int) -> PieceSet {
-  PieceSet { words: List.filled(2 * node_count, u64(0)) }
+  PieceSet { words: List.filled(words_per_node * node_count, u64(0)) }
 }
 
 fn PieceSet.has(self, piece: Piece) -> Bool { (@words[piece.word()] & piece.bit()) != 0 }

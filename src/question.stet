@@ -5,8 +5,12 @@ part proofs/question
 import ./weighted { Graph, Node }
 
 // The most query nodes that can be joined first. Each one can triple the work of finding the fewest
-// nodes that join them.
-const join_limit = 8
+// nodes that join them, and doubles its memory.
+//
+// The code that depends on this follows it, by way of `max_tips` and `max_subsets` in
+// tree_sizes.stet. What checks the code doesn't: `is_valid` below, the tests and the documents give
+// the number themselves, and the promise of 3,000 bytes a node rests on it.
+pub const join_limit = 8
 
 pub type QuestionError =
   | too_few_query_nodes
@@ -121,6 +125,7 @@ pub fn Question.only_through(self, nodes: Set<Node>) -> Question {
   Question { ..self, roles }
 }
 
+// It gives the limit on joining itself, so that a slip in `join_limit` fails the proof.
 pub spec fn is_valid(
   graph: Graph,
   query: [Text],

@@ -5,8 +5,14 @@
 
 part proofs/tree_sizes
 
-import ./question { Question }
+import ./question { Question, join_limit }
 import ./weighted { Graph, Node }
+
+// A tree joins one query node, its root, to the others, which are its tips.
+pub const max_tips = join_limit - 1
+
+// How many subsets that many tips have. Each node has a count for every one.
+pub const max_subsets = 1 << max_tips
 
 // More edges than any tree has.
 const unreached = 1 << 30
@@ -19,7 +25,7 @@ pub type Subset = Int
 // For each subset of `tips` and each node, the fewest edges of a tree that holds them all, and has
 // no excluded node.
 pub fn fewest_edges(graph: Graph, question: Question, tips: [Node]) -> List<List<EdgeCount>> {
-  proved require tips.size < 8
+  proved require tips.size <= max_tips
   claim result.size == 1 << tips.size
   claim every tree: Tree {
     if tree.spans(graph, question, tips) {
@@ -54,7 +60,9 @@ fn next_row(
   tips: [Node],
   rows: [List<EdgeCount>],
 ) -> List<EdgeCount> {
-  proved require tips.size < 8, 1 <= rows.size < 128, misses_nothing(graph, question, tips, rows)
+  proved require tips.size <= max_tips,
+    1 <= rows.size < max_subsets,
+    misses_nothing(graph, question, tips, rows)
   claim misses_nothing(graph, question, tips, rows + [result])
 
   subset = rows.size

@@ -6,7 +6,7 @@
 import ./costs { StepCost }
 import ./pieces { Piece, PieceCosts, PieceSet }
 import ./question { Question }
-import ./tree_sizes { EdgeCount, Subset, Tree, fewest_edges, forks_of }
+import ./tree_sizes { EdgeCount, Subset, Tree, fewest_edges, forks_of, max_tips }
 import ./weighted { Graph, Node }
 
 // One way to make a piece out of others. Its cost leaves out the total weight of the piece's own
@@ -18,7 +18,7 @@ type Trees { graph: read Graph, edges: List<List<EdgeCount>>, forks: List<List<S
 
 // The nodes of the strongest of the smallest trees that join `root` to all of `tips`.
 pub fn best_tree(graph: Graph, question: Question, root: Node, tips: [Node]) -> Set<Node> {
-  proved require tips.size < 8
+  proved require tips.size <= max_tips
   claim every tree: Tree {
     if tree.spans(graph, question, tips) and tree.nodes[0] == root {
       result.size <= tree.nodes.size
@@ -27,24 +27,24 @@ pub fn best_tree(graph: Graph, question: Question, root: Node, tips: [Node]) -> 
 
   edges = fewest_edges(graph, question, tips)
   trees = Trees { graph, edges, forks: List.filled_by(edges.size, forks_of) }
-  whole = Piece { subset: edges.size - 1, node: root }
-  costs = trees.weigh(trees.pieces_of(whole))
+  entire = Piece { subset: edges.size - 1, node: root }
+  costs = trees.weigh(trees.pieces_of(entire))
 
-  var nodes = Set<Node>(), unvisited: List<Piece> = [whole]
+  var nodes = Set<Node>(), unvisited: List<Piece> = [entire]
   while unvisited.pop() is some(piece) {
     nodes.add(piece.node)
     unvisited.extend(trees.cheapest_recipe(piece, costs).parts)
   }
 
-  if nodes.size != trees.edges[whole.subset][root] + 1 { panic("the pieces make a smallest tree") }
+  if nodes.size != trees.edges[entire.subset][root] + 1 { panic("the pieces make a smallest tree") }
   nodes
 }
 
-// Every piece that could be part of `whole`. It keeps its own stack, since a tree can be a million
+// Every piece that could be part of `entire`. It keeps its own stack, since a tree can be a million
 // nodes deep.
-fn Trees.pieces_of(self, whole: Piece) -> PieceSet {
-  var pieces = PieceSet.new(@graph.names.size), unvisited: List<Piece> = [whole]
-  _ = pieces.add(whole)
+fn Trees.pieces_of(self, entire: Piece) -> PieceSet {
+  var pieces = PieceSet.new(@graph.names.size), unvisited: List<Piece> = [entire]
+  _ = pieces.add(entire)
   while unvisited.pop() is some(piece) {
     @each_recipe(piece, (_, parts) => {
       for part in parts {

@@ -102,8 +102,8 @@ pub proof fn end_to_end(graph: Graph, from: Text, a: Text, b: Text, to: Text, sh
       }
     }
   } by {
-    whole = Walk { nodes: head.nodes + tail.nodes }
-    prove whole.connects(graph, from, to) and whole.stays_in(shown)
+    combined = Walk { nodes: head.nodes + tail.nodes }
+    prove combined.connects(graph, from, to) and combined.stays_in(shown)
   }
 }
 
@@ -122,8 +122,8 @@ pub proof fn joined_by_way_of(graph: Graph, a: Text, b: Text, middle: Text, show
       }
     }
   } by {
-    whole = Walk { nodes: head.nodes + tail.nodes[1..] }
-    prove whole.connects(graph, a, b) and whole.stays_in(shown)
+    combined = Walk { nodes: head.nodes + tail.nodes[1..] }
+    prove combined.connects(graph, a, b) and combined.stays_in(shown)
   }
 }
 

@@ -37,21 +37,25 @@ spec fn misses_nothing(
   tips: [Node],
   rows: [List<EdgeCount>],
 ) -> Bool {
-  1 <= rows.size <= 128 and (every count in rows[0] { count == 0 }) and every subset, row in rows {
-    row.size == graph.names.size
-      and has_planted(tips, subset, row)
-      and (every node in 0..row.size { has_spread(graph, question, row, node) })
-      and every part in 0..subset {
-        if is_fork(subset, part) { has_forked(row, rows[part], rows[subset - part]) }
-      }
-  }
+  1 <= rows.size <= max_subsets
+    and (every count in rows[0] { count == 0 })
+    and every subset, row in rows {
+      row.size == graph.names.size
+        and has_planted(tips, subset, row)
+        and (every node in 0..row.size { has_spread(graph, question, row, node) })
+        and every part in 0..subset {
+          if is_fork(subset, part) { has_forked(row, rows[part], rows[subset - part]) }
+        }
+    }
 }
 
-spec fn are_apart(a: Subset, b: Subset) -> Bool { 0 <= a < 128 and 0 <= b < 128 and (a & b) == 0 }
+spec fn are_apart(a: Subset, b: Subset) -> Bool {
+  0 <= a < max_subsets and 0 <= b < max_subsets and (a & b) == 0
+}
 
 proof fn a_new_bit(at: Int) {
-  require 0 <= at < 7
-  claim every a in 0..128 {
+  require 0 <= at < max_tips
+  claim every a in 0..max_subsets {
     if a < 1 << at { are_apart(a, 1 << at) and are_apart(1 << at, a) }
   }
 }
@@ -79,7 +83,7 @@ proof fn forking(
 
 // Whether no two nodes hold the same tip.
 spec fn is_shared_out(held: [Subset]) -> Bool {
-  (every subset in held { 0 <= subset < 128 }) and every i, a in held {
+  (every subset in held { 0 <= subset < max_subsets }) and every i, a in held {
     every j, b in held { i == j or are_apart(a, b) }
   }
 }
@@ -100,7 +104,9 @@ proof fn place_tips(
   held: [Subset],
   placed: Int,
 ) {
-  require tips.size < 8, rows.size == 1 << tips.size, misses_nothing(graph, question, tips, rows)
+  require tips.size <= max_tips,
+    rows.size == 1 << tips.size,
+    misses_nothing(graph, question, tips, rows)
   require is_tree(graph, question, tree), every tip in tips { tree.has(tip) }
   require 0 <= placed <= tips.size,
     held.size == tree.size,
