@@ -4,7 +4,7 @@
 import connect { Edge, Explanation, Graph }
 import random
 import ./measures { check, peak_memory }
-import ./shapes { band, ends, line, row }
+import ./shapes { band, ends, line, names, row }
 
 // A cutoff of 1 leaves out the spending of what joining leaves.
 fn ask(
@@ -16,7 +16,7 @@ fn ask(
 ) -> Explanation {
   graph = Graph.new(edges)
   start = Clock.monotonic()
-  answer = connect.explain(graph, query.map(node => "{node}"), budget, [], join_first, cutoff)
+  answer = connect.explain(graph, names(query), budget, [], join_first, cutoff)
   check(Clock.monotonic() - start < 10s, "{query} with budget {budget} takes under 10 s")
   check(peak_memory() < 1_000_000_000, "{query} with budget {budget} takes under 1 GB")
   check(answer.gaps.is_empty(), "{query} with budget {budget} has no gap")

@@ -1,4 +1,4 @@
-// Helpers for the scripts that measure time and memory.
+// How the scripts measure memory, and how they fail.
 
 import unix { Process }
 
@@ -8,6 +8,7 @@ pub fn peak_memory() -> Int {
   bytes
 }
 
+// Every script fails by way of this.
 pub fn check(holds: Bool, rule: Str) {
   if holds { return }
   Log.line("it should hold that {rule}")

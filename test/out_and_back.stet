@@ -3,12 +3,12 @@
 import connect { Edge, Explanation, Graph }
 import random
 import ./measures { check }
-import ./shapes { band, line }
+import ./shapes { band, line, names }
 
 fn ask(edges: [Edge], query: [Int], budget: Int) -> Explanation {
   graph = Graph.new(edges)
   start = Clock.monotonic()
-  answer = connect.explain(graph, query.map(node => "{node}"), budget)
+  answer = connect.explain(graph, names(query), budget)
   check(Clock.monotonic() - start < 10s, "{query} on {edges.size} edges takes under 10 s")
   answer
 }
@@ -20,7 +20,7 @@ fn ask_about_band() {
   for at, path in answer.paths {
     nodes = List.filled_by(at + 2, node => node)
     expected = nodes.filter(node => node % 2 == 0) + nodes.filter(node => node % 2 == 1).reversed()
-    check(path.nodes == expected.map(node => "{node}"), "path {at} goes up evens and down odds")
+    check(path.nodes == names(expected), "path {at} goes up evens and down odds")
   }
 }
 

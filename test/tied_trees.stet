@@ -3,24 +3,21 @@
 import connect { Edge, Graph }
 import random
 import ./measures { check, peak_memory }
+import ./shapes { edge }
 
 const node_count = 20_000
-
-fn edge(from: Int, to: Int, weight: Int) -> Edge {
-  Edge { from: "{from}", to: "{to}", weight: F64(weight) }
-}
 
 // Each of the query nodes 0 to 7 is a hub, or has a chain to one. The other nodes make short
 // chains, whose nodes share out the edges to most of the hubs.
 fn crowd(seed: Int) -> Graph {
   var rng = random.new(seed), edges = List<Edge>()
   (first_hub, chain, spread) = (8 * (seed % 3), 1 + seed % 2, 1 + rng.below(9))
-  for node in 0..first_hub { edges.push(edge(node, node + 8, 1)) }
+  for node in 0..first_hub { edges.push(edge(node, node + 8)) }
   for first in first_hub + 8..=node_count - chain by chain {
-    for node in first + 1..first + chain { edges.push(edge(node - 1, node, 1)) }
+    for node in first + 1..first + chain { edges.push(edge(node - 1, node)) }
     for hub in first_hub..first_hub + 8 {
       if rng.below(50) > 0 {
-        edges.push(edge(first + hub % chain, hub, 1 + rng.below(spread)))
+        edges.push(edge(first + hub % chain, hub, F64(1 + rng.below(spread))))
       }
     }
   }
