@@ -1,4 +1,5 @@
 import random
+import ./test/chains { rival_chains }
 
 // "a-b-c c-d=2" has edges of weight 1 from a to b and from b to c, and one of weight 2.
 fn graph_of(sketch: Str) -> Graph {
@@ -148,31 +149,10 @@ test "a row of entries that each link to the next two is answered within a test'
   expect paths_of(answer).starts_with("0-1 0-2-1 0-2-3-1 0-2-4-3-1 0-2-4-5-3-1 ")
 }
 
-// Two chains from a to b, whose edges weigh `scale`. The first begins with a slightly heavier edge,
-// and each of its inner nodes has a leaf. The leaves weigh `leaked` between them.
-fn rival_chains(inner: Int, scale: F64, head_start: F64, leaked: F64) -> Graph {
-  var edges = List<Edge>()
-  for name in ["first", "second"] {
-    nodes: List<Text> = ["a"] + List.filled_by(inner, at => "{name}.{at}") + ["b"]
-    for at in 0..=inner {
-      edges.push(Edge { from: nodes[at], to: nodes[at + 1], weight: scale })
-    }
-  }
-
-  edges[0].weight *= 1.0 + head_start
-  for at in 0..inner {
-    edges.push(Edge { from: "first.{at}", to: "leaf.{at}", weight: scale * (leaked / F64(inner)) })
-  }
-
-  Graph.new(edges)
-}
-
 test "paths of 20,000 nodes are told apart by a few parts in 10^9, at any scale of weights" {
   scale = each(1.0, 0.7e300, 3e-290)
-
-  // The first chain gains half of its head start, and loses half of what it leaks.
   (head_start, winner) = each((5e-9, "second.0"), (23e-9, "first.0"))
-  graph = rival_chains(20_000, scale, head_start, 2e-8)
+  graph = Graph.new(rival_chains(20_000, scale, head_start))
   expect explain(graph, ["a", "b"], 20_002, join_first: each(false, true)).nodes[1] == winner
 }
 

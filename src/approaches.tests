@@ -1,11 +1,5 @@
 import random { Rng }
-import ./weighted { Edge }
-
-// Nodes are named after their numbers.
-fn numbered(node_count: Int, edges: [(Int, Int, F64)]) -> Graph {
-  nodes = List.filled_by(node_count, node => Edge { from: "{node}", to: "{node}" })
-  Graph.new(nodes + edges.map(((from, to, weight)) => Edge { from: "{from}", to: "{to}", weight }))
-}
+import ./fixtures { numbered }
 
 // Whether an approach is listed, and isn't said to cost more than `cost`.
 fn Approaches.has(self, approach: [Node], cost: i128 = i128.max_value()) -> Bool {

@@ -1,12 +1,7 @@
 import random
-import ./weighted { Edge }
+import ./fixtures { numbered }
 
-// Nodes are named after their numbers, and 0 and 1 are the usual query.
-fn numbered(node_count: Int, edges: [(Int, Int, F64)]) -> Graph {
-  nodes = List.filled_by(node_count, node => Edge { from: "{node}", to: "{node}" })
-  Graph.new(nodes + edges.map(((from, to, weight)) => Edge { from: "{from}", to: "{to}", weight }))
-}
-
+// The usual query is 0 and 1.
 fn best(graph: Graph, budget: Int, shown: [Node] = []) -> List<Node>? {
   question = Question.new(graph, ["0", "1"], budget, [])
   best_path(graph, question, Guide.new(graph, question), Set.of(shown))

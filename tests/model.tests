@@ -3,6 +3,7 @@
 
 import connect { Edge, Explanation, Gap, Graph, Reason, explain }
 import random { Rng }
+import /test/chains { chain }
 
 data Case {
   edges: List<Edge>,
@@ -301,12 +302,6 @@ test "answers on small graphs agree with the model" {
   set_time_limit(120s)
   weighting = each(Weighting.all)
   for seed in 0..2000 { _ = checked_answer(small_case(seed, weighting)) }
-}
-
-// Edges that lead from one node to another by way of `inner` nodes of their own.
-fn chain(from: Str, to: Str, name: Str, inner: Int) -> List<Edge> {
-  nodes: List<Text> = [from] + List.filled_by(inner, at => "{name}.{at}") + [to]
-  List.filled_by(inner + 1, at => Edge { from: nodes[at], to: nodes[at + 1] })
 }
 
 // Weighs the edges and mixes them up, and asks about the first few of the nodes j0 to j3.
