@@ -2,25 +2,14 @@
 // shares no code with the package.
 
 import connect { Edge, Explanation, Gap, Graph, Reason, explain }
-import random { Rng }
 import /test/chains { chain }
-
-data Case {
-  edges: List<Edge>,
-  query: List<Text>,
-  budget: Int,
-  excluded: List<Text>,
-  join_first: Bool = false,
-}
+import ./helpers/cases { Case, Family, Weighting, tolerance }
 
 // The weight from each node to each of its neighbors.
 type Weights = Map<Text, Map<Text, F64>>
 
 // It holds a logarithm, so that paths can be ranked when their strengths underflow.
 data Route { nodes: List<Text>, log_strength: F64 }
-
-// Strengths that are within one part in 10^9 count as tied.
-const tolerance = 1e-9
 
 fn weights_of(edges: [Edge]) -> Weights {
   var weights: Weights = Map()
@@ -267,117 +256,16 @@ fn checked_answer(case: Case) -> Explanation {
   answer
 }
 
-type Weighting = powers_of_two | fractions | nearly_equal | far_apart
-
-// A greater `spread` makes a graph's weights differ by more.
-fn Weighting.draw(self, edit rng: Rng, spread: Int) -> F64 {
-  match self {
-    :powers_of_two => F64(1 << rng.below(spread))
-    :fractions => 0.1 + rng.float() * F64(spread)
-    :nearly_equal => 1.0 + F64(rng.below(1 << spread)) * 3.0 * tolerance
-    :far_apart => ((rng.float() - 0.5) * 130.0 * F64(spread)).exp()
-  }
-}
-
-// Up to 9 nodes, with any edges between them.
-fn small_case(seed: Int, weighting: Weighting) -> Case {
-  var rng = random.new(seed)
-  var nodes = List.filled_by(5 + rng.below(5), n => "n{n}")
-  spread = 1 + rng.below(10)
-  edges = nodes.map(node => Edge { from: node, to: node })
-    + List.filled_by(3 + rng.below(15), _ => {
-      Edge {
-        from: nodes[rng.below(nodes.size)],
-        to: nodes[rng.below(nodes.size)],
-        weight: weighting.draw(edit rng, spread),
-      }
-    })
-
-  rng.shuffle(edit nodes)
-  others = nodes.split_off(2 + rng.below(3))
-  Case { edges, query: nodes, budget: rng.below(11), excluded: others.first_items(rng.below(3)) }
-}
-
 test "answers on small graphs agree with the model" {
   set_time_limit(120s)
   weighting = each(Weighting.all)
-  for seed in 0..2000 { _ = checked_answer(small_case(seed, weighting)) }
-}
-
-// Weighs the edges and mixes them up, and asks about the first few of the nodes j0 to j3.
-fn case_on(edit rng: Rng, outline: [Edge], weighting: Weighting) -> Case {
-  spread = 1 + rng.below(10)
-  var query = List.filled_by(2 + rng.below(3), n => "j{n}")
-  var edges = outline.map(edge => Edge { ..edge, weight: weighting.draw(edit rng, spread) })
-    + query.map(node => Edge { from: node, to: node })
-  rng.shuffle(edit edges)
-  rng.shuffle(edit query)
-
-  excluded = edges.first_items(rng.below(3)).map(edge => edge.to).filter(n => not query.has(n))
-  Case { edges, query, budget: rng.below(edges.size), excluded }
-}
-
-// A few junctions with long chains between them.
-fn long_case(seed: Int, weighting: Weighting) -> Case {
-  var rng = random.new(seed), outline = List<Edge>()
-  for n in 0..8 + rng.below(6) {
-    outline.extend(chain("j{rng.below(8)}", "j{rng.below(8)}", "c{n}", rng.below(25)))
-  }
-
-  case_on(edit rng, outline, weighting)
-}
-
-// Dozens of short routes from j0 to j1, a few of which cross. The other query nodes hang off them.
-fn wide_case(seed: Int, weighting: Weighting) -> Case {
-  var rng = random.new(seed), outline = List<Edge>()
-  count = 20 + rng.below(20)
-  for n in 0..count { outline.extend(chain("j0", "j1", "c{n}", 1 + rng.below(3))) }
-  for n in 0..8 {
-    outline.extend(chain("c{rng.below(count)}.0", "c{rng.below(count)}.0", "x{n}", rng.below(3)))
-  }
-
-  for n in 2..4 {
-    outline.extend(chain("j{n}", "c{rng.below(count)}.0", "y{n}", rng.below(4)))
-  }
-
-  case_on(edit rng, outline, weighting)
-}
-
-// Two rails with rungs between them, so that later paths weave through the nodes of earlier ones.
-fn ladder_case(seed: Int, weighting: Weighting) -> Case {
-  var rng = random.new(seed)
-  var outline = chain("j0", "j1", "left", 9) + chain("j2", "j3", "right", 9)
-  for n in 0..9 {
-    outline.extend(chain("left.{n}", "right.{n}", "rung{n}", rng.below(4)))
-  }
-
-  case_on(edit rng, outline, weighting)
-}
-
-// A row of nodes that each link to the next few, most strongly to the nearest. The strongest way
-// out to a new node is also the strongest way back, and a path can't take it twice.
-fn row_case(seed: Int, weighting: Weighting) -> Case {
-  var rng = random.new(seed), edges = List<Edge>()
-  nodes = List.filled_by(8 + rng.below(5), n => "n{n}")
-  spread = 1 + rng.below(10)
-  for at, from in nodes {
-    for skipped, to in nodes[at + 1..].first_items(2 + Int(rng.below(4) == 0)) {
-      weight = weighting.draw(edit rng, spread) / F64(skipped + 1).powi(3)
-      edges.push(Edge { from, to, weight })
-    }
-  }
-
-  budget = nodes.size - rng.below(3)
-  first = rng.below(nodes.size - 4)
-  var query = copy nodes[first..first + 4]
-  rng.shuffle(edit query)
-  Case { edges, query: query.first_items(2 + rng.below(2)), budget, excluded: [] }
+  for seed in 0..2000 { _ = checked_answer(Family.small.case(seed, weighting)) }
 }
 
 test "answers with long paths agree with the model" {
   set_time_limit(120s)
   weighting = each(Weighting.all)
-  answers = List.filled_by(100, seed => checked_answer(long_case(seed, weighting)))
+  answers = List.filled_by(100, seed => checked_answer(Family.long.case(seed, weighting)))
 
   // These show that the cases still reach what they're meant to.
   expect answers.count(answer => answer.paths.any(path => path.nodes.size >= 40)) >= 10
@@ -389,29 +277,29 @@ test "answers with long paths agree with the model" {
 test "answers that take many rounds agree with the model" {
   set_time_limit(120s)
   weighting = each(Weighting.all)
-  answers = List.filled_by(20, seed => checked_answer(wide_case(seed, weighting)))
+  answers = List.filled_by(20, seed => checked_answer(Family.wide.case(seed, weighting)))
   expect answers.count(answer => answer.paths.size >= 25) >= 5
 }
 
 test "answers whose paths overlap agree with the model" {
   set_time_limit(120s)
   weighting = each(Weighting.all)
-  answers = List.filled_by(30, seed => checked_answer(ladder_case(seed, weighting)))
+  answers = List.filled_by(30, seed => checked_answer(Family.ladder.case(seed, weighting)))
   expect answers.count(answer => answer.paths.size >= 5) >= 5
 }
 
 test "answers whose paths go out and back along a row agree with the model" {
   set_time_limit(120s)
   weighting = each(Weighting.all)
-  for seed in 0..150 { _ = checked_answer(row_case(seed, weighting)) }
+  for seed in 0..150 { _ = checked_answer(Family.row.case(seed, weighting)) }
 }
 
 // `stet test --for 5m` tries new seeds here.
 test "answers agree with the model for any seed" (seed: Int, weighting: Weighting) {
   set_time_limit(120s)
-  _ = checked_answer(small_case(seed, weighting))
-  _ = checked_answer(long_case(seed, weighting))
-  _ = checked_answer(row_case(seed, weighting))
+  _ = checked_answer(Family.small.case(seed, weighting))
+  _ = checked_answer(Family.long.case(seed, weighting))
+  _ = checked_answer(Family.row.case(seed, weighting))
 }
 
 test "slight differences add up along a path" {
@@ -428,47 +316,14 @@ test "slight differences add up along a path" {
   expect answer.nodes[1] == "sound.0"
 }
 
-// Up to 8 query nodes on a sparse graph, which is often in several pieces.
-fn crowded_case(seed: Int, weighting: Weighting) -> Case {
-  var rng = random.new(seed)
-  var nodes = List.filled_by(9 + rng.below(6), n => "n{n}")
-  spread = 1 + rng.below(10)
-  edges = nodes.map(node => Edge { from: node, to: node })
-    + List.filled_by(nodes.size + rng.below(8), _ => {
-      Edge {
-        from: nodes[rng.below(nodes.size)],
-        to: nodes[rng.below(nodes.size)],
-        weight: weighting.draw(edit rng, spread),
-      }
-    })
-
-  others = nodes.split_off(3 + rng.below(6))
-  budget = nodes.size + rng.below(6) - 1
-  Case { edges, query: nodes, budget, excluded: others.first_items(rng.below(2)) }
-}
-
-// The kinds of case that joining first is tried on.
-type Family = small | crowded | rivals | long | ladder | row
-
-fn Family.case(self, seed: Int, weighting: Weighting) -> Case {
-  case = match self {
-    :small => small_case(seed, weighting)
-    :crowded => crowded_case(seed, weighting)
-    :rivals => rival_case(seed, weighting)
-    :long => long_case(seed, weighting)
-    :ladder => ladder_case(seed, weighting)
-    :row => row_case(seed, weighting)
-  }
-
-  Case { ..case, join_first: true }
-}
-
 test "answers that join first agree with the model" {
   set_time_limit(120s)
   weighting = each(Weighting.all)
   (family, count) =
-    each((Family.small, 500), (:crowded, 300), (:long, 50), (:ladder, 10), (:row, 20))
-  for seed in 0..count { _ = checked_answer(family.case(seed, weighting)) }
+    each((Family.small, 500), (:sparse, 300), (:long, 50), (:ladder, 10), (:row, 20))
+  for seed in 0..count {
+    _ = checked_answer(family.case(seed, weighting, join_first: true))
+  }
 }
 
 // Asks with the smallest budget for a whole answer, where joining is likeliest to start over, and
@@ -486,23 +341,14 @@ fn check_tight_budgets(case: Case) -> Bool {
 
 fn is_whole(answer: Explanation) -> Bool { answer.gaps.all(gap => gap.reason is :unconnected) }
 
-// Query nodes that are linked only to other nodes, so that many sets are equally small.
-fn rival_case(seed: Int, weighting: Weighting) -> Case {
-  var rng = random.new(seed), edges = List<Edge>()
-  query = List.filled_by(4 + rng.below(5), n => "q{n}")
-  spread = 1 + rng.below(10)
-  for from in query + query + ["n0", "n1"] {
-    edges.push(Edge { from, to: "n{rng.below(6)}", weight: weighting.draw(edit rng, spread) })
-  }
-
-  Case { edges, query, budget: query.size + rng.below(5), excluded: [] }
-}
-
 test "answers that start over agree with the model" {
   set_time_limit(120s)
   weighting = each(Weighting.all)
-  (family, count) = each((Family.crowded, 100), (:rivals, 40))
-  started_over = List.filled_by(count, seed => check_tight_budgets(family.case(seed, weighting)))
+  (family, count) = each((Family.sparse, 100), (:rivals, 40))
+  started_over = List.filled_by(
+    count,
+    seed => check_tight_budgets(family.case(seed, weighting, join_first: true)),
+  )
 
   // This shows that the cases still reach what they're meant to.
   expect started_over.count(it_did => it_did) >= 5
@@ -511,8 +357,8 @@ test "answers that start over agree with the model" {
 // `stet test --for 5m` tries new seeds here.
 test "answers that join first agree with the model for any seed" (seed: Int, weighting: Weighting) {
   set_time_limit(120s)
-  for family in [Family.small, :crowded, :rivals, :long] {
-    _ = check_tight_budgets(family.case(seed, weighting))
+  for family in [Family.small, :sparse, :rivals, :long] {
+    _ = check_tight_budgets(family.case(seed, weighting, join_first: true))
   }
 }
 
@@ -576,11 +422,8 @@ test "answers with a cutoff agree with the model" {
   weighting = each(Weighting.all)
   join_first = each(false, true)
   (family, count) =
-    each((Family.small, 300), (:crowded, 100), (:rivals, 40), (:long, 20), (:row, 10))
-  shortened = List.filled_by(count, seed => check_cutoffs(Case {
-    ..family.case(seed, weighting),
-    join_first,
-  }))
+    each((Family.small, 300), (:sparse, 100), (:rivals, 40), (:long, 20), (:row, 10))
+  shortened = List.filled_by(count, seed => check_cutoffs(family.case(seed, weighting, join_first)))
 
   // This shows that the cases still reach what they're meant to.
   expect shortened.sum() >= 5
@@ -593,8 +436,8 @@ test "answers with a cutoff agree with the model for any seed" (
   join_first: Bool,
 ) {
   set_time_limit(120s)
-  for family in [Family.small, :crowded, :rivals, :long] {
-    _ = check_cutoffs(Case { ..family.case(seed, weighting), join_first })
+  for family in [Family.small, :sparse, :rivals, :long] {
+    _ = check_cutoffs(family.case(seed, weighting, join_first))
   }
 }
 
@@ -626,7 +469,7 @@ test "what a gap says in words is true, with or without a cutoff" {
   cutoff = each(0.0, 0.3, 1.0)
   var crowded_out = 0
   for seed in 0..300 {
-    case = Case { ..small_case(seed, :fractions), join_first }
+    case = Family.small.case(seed, :fractions, join_first)
     graph = Graph.new(case.edges)
     gaps = explain(graph, case.query, case.budget, case.excluded, join_first, cutoff).gaps
     for gap in gaps { check_words(case, cutoff, gap) }
