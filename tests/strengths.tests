@@ -1,8 +1,11 @@
-// Judges reported strengths against exact fractions, which are rounded only at the end.
+// How exactly strengths are reported and compared.
 
 import big { Integer }
 import connect { Edge, Graph, explain }
 import random
+import /test/chains { chain }
+import ./helpers/cases { Case, tolerance }
+import ./helpers/model { checked_answer }
 
 // Every F64 is a whole number of 2^-1074.
 const least_exponent = -1074
@@ -16,6 +19,7 @@ fn in_least_units(value: F64) -> Integer {
 // A chain with these weights, whose inner nodes each have a leaf with one of the `leaks`.
 type Chain { weights: List<F64>, leaks: List<F64> }
 
+// It works in exact fractions, which are rounded only at the end.
 fn Chain.true_strength(self) -> F64 {
   var above = in_least_units(@weights[0]), below = in_least_units(1.0)
   for at, leak in @leaks {
@@ -80,4 +84,18 @@ test "a hub's edges count toward a strength, even if each is too light to change
   // With millions of leaves, the same loss would be more than one part in 10^9.
   strength = explain(graph, ["a", "b"], 3).paths[0].strength
   expect (strength * (2.0 + 1e-12) - 1.0).abs() <= 1e-15
+}
+
+test "slight differences add up along a path" {
+  // Each node on one chain leaks so little to a leaf that no single step shows it. Between them
+  // they outweigh that chain's better first edge, by a few times the tolerance.
+  inner = each(30, 300, 998)
+  var leaky = chain("a", "b", "leaky", inner)
+  leaky[0].weight = 1.0 + 2.0 * tolerance
+  leak = 6.0 * tolerance / F64(inner)
+  leaves = List.filled_by(inner, at => Edge { from: "leaky.{at}", to: "leaf.{at}", weight: leak })
+
+  edges = leaky + leaves + chain("a", "b", "sound", inner)
+  answer = checked_answer(Case { edges, query: ["a", "b"], budget: inner + 2, excluded: [] })
+  expect answer.nodes[1] == "sound.0"
 }
