@@ -1,23 +1,8 @@
 import random
 import ./test/chains { rival_chains }
-
-// "a-b-c c-d=2" has edges of weight 1 from a to b and from b to c, and one of weight 2.
-fn graph_of(sketch: Str) -> Graph {
-  var edges = List<Edge>()
-  for chain in sketch.words() {
-    (names, written_weight) = chain.cut('=')
-    weight = (written_weight else "1").to_float() else panic("a weight is a number")
-    nodes = names.split('-').list()
-    for at in 1..nodes.size {
-      edges.push(Edge { from: nodes[at - 1], to: nodes[at], weight })
-    }
-  }
-
-  Graph.new(edges)
-}
-
-fn paths_of(answer: Explanation) -> Text {
-  answer.paths.map(path => path.nodes.join("-")).join(" ")
+import ./tests/helpers/sketches {
+  close_pair_and_outlier, fading_paths, graph_of, paths_of, readme_graph, stars_and_islands,
+  strengths_of,
 }
 
 test "specific connections come before a shorter path through a hub" {
@@ -156,18 +141,12 @@ test "paths of 20,000 nodes are told apart by a few parts in 10^9, at any scale 
   expect explain(graph, ["a", "b"], 20_002, join_first: each(false, true)).nodes[1] == winner
 }
 
-fn graph_one() -> Graph { graph_of("A-x-B=4 A-y-B=3 B-z-C") }
-
-fn strengths_of(answer: Explanation) -> Text {
-  answer.paths.map(path => "{path.nodes.join("-")} ({path.strength.round_to(12)})").join(" ")
-}
-
 test "joining first leaves no query node out for the sake of a second path" {
-  joined = explain(graph_one(), ["A", "B", "C"], 5, join_first: true)
+  joined = explain(close_pair_and_outlier(), ["A", "B", "C"], 5, join_first: true)
   expect strengths_of(joined) == "A-x-B (2) B-z-C (0.5)"
   expect joined.gaps.is_empty() and joined.budget_needed is none
 
-  usual = explain(graph_one(), ["A", "B", "C"], 5)
+  usual = explain(close_pair_and_outlier(), ["A", "B", "C"], 5)
   expect strengths_of(usual) == "A-x-B (2) A-y-B (1.5)"
   expect usual.budget_needed is none
   expect usual.gaps == [
@@ -177,10 +156,10 @@ test "joining first leaves no query node out for the sake of a second path" {
 }
 
 test "what's left after joining is spent on any paths" {
-  answer = explain(graph_one(), ["A", "B", "C"], 6, join_first: true)
+  answer = explain(close_pair_and_outlier(), ["A", "B", "C"], 6, join_first: true)
   expect strengths_of(answer) == "A-x-B (2) B-z-C (0.5) A-y-B (1.5)"
 
-  pair = explain(graph_one(), ["A", "B"], 4, join_first: each(false, true))
+  pair = explain(close_pair_and_outlier(), ["A", "B"], 4, join_first: each(false, true))
   expect strengths_of(pair) == "A-x-B (2) A-y-B (1.5)"
 }
 
@@ -207,7 +186,7 @@ expect "{QuestionError.too_many_query_nodes}"
   == "at most 8 different query nodes can be joined first"
 
 test "an answer that can't be whole gives the budget that it would take" {
-  answer = explain(graph_one(), ["A", "B", "C"], 4, join_first: true)
+  answer = explain(close_pair_and_outlier(), ["A", "B", "C"], 4, join_first: true)
   expect strengths_of(answer) == "A-x-B (2) A-y-B (1.5)"
   expect answer.budget_needed == 5
   expect answer.gaps == [
@@ -215,28 +194,24 @@ test "an answer that can't be whole gives the budget that it would take" {
     Gap { from: "B", to: "C", reason: :crowded_out },
   ]
 
-  empty = explain(graph_one(), ["A", "B", "C"], 0, join_first: true)
+  empty = explain(close_pair_and_outlier(), ["A", "B", "C"], 0, join_first: true)
   expect empty.paths.is_empty() and empty.budget_needed == 5
   expect empty.gaps.map(gap => gap.reason) == [:too_long(3), :too_long(5), :too_long(3)]
 }
 
-fn graph_two() -> Graph {
-  graph_of("A-x-B=4 S-A S-B=2 S-C=5 H-A=2 H-B=3 H-C=5 H-L=90 D-E U-V")
-}
-
 test "an answer is whole without the query nodes that nothing connects" {
-  answer = explain(graph_two(), ["A", "B", "C"], 4, ["S", "H"], join_first: true)
+  answer = explain(stars_and_islands(), ["A", "B", "C"], 4, ["S", "H"], join_first: true)
   expect strengths_of(answer) == "A-x-B (2)" and answer.budget_needed is none
   expect answer.gaps == [
     Gap { from: "A", to: "C", reason: :unconnected },
     Gap { from: "B", to: "C", reason: :unconnected },
   ]
 
-  expect explain(graph_two(), ["A", "D", "U"], 0, join_first: true).budget_needed is none
+  expect explain(stars_and_islands(), ["A", "D", "U"], 0, join_first: true).budget_needed is none
 }
 
 test "the budget that it would take covers every group" {
-  answer = explain(graph_two(), ["A", "B", "C", "D", "E", "U"], 5, join_first: true)
+  answer = explain(stars_and_islands(), ["A", "B", "C", "D", "E", "U"], 5, join_first: true)
   expect strengths_of(answer) == "A-x-B (2) B-S-C (1.25)" and answer.budget_needed == 6
   expect answer.gaps.count(gap => gap.reason is :unconnected) == 11
   expect answer.gaps.filter(gap => gap.reason is not :unconnected)
@@ -244,20 +219,20 @@ test "the budget that it would take covers every group" {
 }
 
 test "joining starts over through the strongest of the smallest sets, if it has to" {
-  roomy = explain(graph_two(), ["A", "B", "C"], 5, join_first: true)
+  roomy = explain(stars_and_islands(), ["A", "B", "C"], 5, join_first: true)
   expect strengths_of(roomy) == "A-x-B (2) B-S-C (1.25)"
 
-  tight = explain(graph_two(), ["A", "B", "C"], 4, join_first: true)
+  tight = explain(stars_and_islands(), ["A", "B", "C"], 4, join_first: true)
   expect strengths_of(tight) == "B-S-C (1.25) A-S-C (0.625)"
   expect tight.nodes == ["B", "S", "C", "A"] and tight.gaps.is_empty()
   expect tight.budget_needed is none
 
-  by_hub = explain(graph_two(), ["A", "B", "C"], 4, ["S"], join_first: true)
+  by_hub = explain(stars_and_islands(), ["A", "B", "C"], 4, ["S"], join_first: true)
   expect strengths_of(by_hub) == "B-H-C (0.15) A-H-C (0.1)"
 }
 
 test "separate groups share the budget when joining starts over" {
-  answer = explain(graph_two(), ["A", "B", "C", "D", "E", "U"], 6, join_first: true)
+  answer = explain(stars_and_islands(), ["A", "B", "C", "D", "E", "U"], 6, join_first: true)
   expect strengths_of(answer) == "D-E (1) B-S-C (1.25) A-S-C (0.625)"
   expect not answer.nodes.has("U") and answer.budget_needed is none
   expect answer.gaps.size == 11 and answer.gaps.all(gap => gap.reason is :unconnected)
@@ -277,15 +252,13 @@ test "a long joining path takes stronger detours that wouldn't pay on a short on
   expect paths_of(explain(graph, ["a", "b"], 12, join_first: true)) == "a-p-q-m-1-2-3-4-n-r-s-b"
 }
 
-fn graph_with_hub() -> Graph { graph_of("A-x-B=4 A-y-B=3 A-H-B H-L=98 B-z-C") }
-
 // The paths from A to B, with a budget of 10.
 fn cut_at(graph: Graph, cutoff: F64) -> Text {
   strengths_of(explain(graph, ["A", "B"], 10, cutoff: cutoff))
 }
 
 test "a cutoff leaves out weak paths, and keeps one that's exactly at it" {
-  graph = graph_with_hub()
+  graph = fading_paths()
   everything = "A-x-B (2) A-y-B (1.5) A-H-B (0.01)"
   expect strengths_of(explain(graph, ["A", "B"], 10)) == everything
   expect cut_at(graph, each(0.0, -0.0)) == everything
@@ -297,7 +270,7 @@ test "a cutoff leaves out weak paths, and keeps one that's exactly at it" {
 }
 
 test "the budget still applies with a cutoff, and the first path is always kept" {
-  graph = graph_with_hub()
+  graph = fading_paths()
   expect strengths_of(explain(graph, ["A", "B"], 3, cutoff: 0.1)) == "A-x-B (2)"
   expect strengths_of(explain(graph, ["A", "B"], 10, ["x", "y"], cutoff: 1.0)) == "A-H-B (0.01)"
 }
@@ -325,7 +298,7 @@ test "a weak direct edge that would bring a node isn't free" {
 }
 
 test "a pair that a cutoff leaves apart is crowded out" {
-  answer = explain(graph_with_hub(), ["A", "B", "C"], 10, cutoff: 0.5)
+  answer = explain(fading_paths(), ["A", "B", "C"], 10, cutoff: 0.5)
   expect strengths_of(answer) == "A-x-B (2) A-y-B (1.5)"
   expect answer.gaps == [
     Gap { from: "A", to: "C", reason: :crowded_out },
@@ -334,7 +307,7 @@ test "a pair that a cutoff leaves apart is crowded out" {
 }
 
 test "a cutoff stops the spending of what's left after joining" {
-  answer = explain(graph_with_hub(), ["A", "B", "C"], 10, join_first: true, cutoff: 0.2)
+  answer = explain(fading_paths(), ["A", "B", "C"], 10, join_first: true, cutoff: 0.2)
   expect strengths_of(answer) == "A-x-B (2) B-z-C (0.5) A-y-B (1.5)"
   expect answer.gaps.is_empty() and not answer.nodes.has("H")
 }
@@ -357,7 +330,7 @@ test "a cutoff is compared to one part in 10^9, however small it is" {
 
 test "a cutoff has to be a number from 0 to 1, and other errors come before that" {
   cutoff = each(-0.1, 1.5, F64.infinity(), 0.0 / 0.0, -F64.from_bits(1), 1.0 + F64.epsilon())
-  graph = graph_with_hub()
+  graph = fading_paths()
   expect explain(graph, ["A", "B"], each(0, 10), cutoff: cutoff) fails :bad_cutoff
   expect explain(graph, ["A", "Z"], 10, cutoff: cutoff) fails :unknown_query_node("Z")
   expect explain(graph, ["A", "B"], 10, ["B"], cutoff: cutoff) fails :excluded_query_node("B")
@@ -373,13 +346,13 @@ expect "{QuestionError.bad_cutoff}" == "the cutoff has to be a number from 0 to 
 
 test "a cutoff keeps the weak paths that make an answer whole, and spends nothing after them" {
   (budget, cutoff) = (each(5, 10), each(0.26, 0.5, 1.0))
-  answer = explain(graph_with_hub(), ["A", "B", "C"], budget, join_first: true, cutoff: cutoff)
+  answer = explain(fading_paths(), ["A", "B", "C"], budget, join_first: true, cutoff: cutoff)
   expect strengths_of(answer) == "A-x-B (2) B-z-C (0.5)"
   expect answer.gaps.is_empty() and answer.budget_needed is none
 }
 
 test "a cutoff keeps the weak paths that joining starts over with" {
-  answer = explain(graph_two(), ["A", "B", "C"], 4, join_first: true, cutoff: 1.0)
+  answer = explain(stars_and_islands(), ["A", "B", "C"], 4, join_first: true, cutoff: 1.0)
   expect strengths_of(answer) == "B-S-C (1.25) A-S-C (0.625)" and answer.gaps.is_empty()
 }
 
@@ -439,10 +412,6 @@ test "a chain's tiny strength is right from either end, and is 0 if it's too sma
   answer = explain(Graph.new(edges), query, 300)
   expect answer.paths.size == 1 and answer.paths[0].nodes.size == 201
   expect (answer.paths[0].strength - expected).abs() <= expected * 1e-9
-}
-
-fn readme_graph() -> Graph {
-  graph_of("Ada-Engine=3 Charles-Engine=3 Ada-London Charles-London Mary-London")
 }
 
 test "README.md's example of joining first falls short with 3 nodes, and is whole with 4" {
