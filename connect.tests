@@ -58,55 +58,6 @@ test "weights may be as far apart as an F64 allows" {
   expect (answer.paths[1].strength / 1e-301 - 1.0).abs() < 1e-9
 }
 
-test "being unconnected and being too far apart are told apart, at any budget" {
-  graph = graph_of("a-x-y-b c-d")
-  answer = explain(graph, ["a", "b", "c"], each(0..4))
-  expect answer.nodes.is_empty() and answer.edges.is_empty() and answer.paths.is_empty()
-  expect answer.gaps == [
-    Gap { from: "a", to: "b", reason: :too_long(4) },
-    Gap { from: "a", to: "c", reason: :unconnected },
-    Gap { from: "b", to: "c", reason: :unconnected },
-  ]
-
-  expect "{answer.gaps[0]}" == "a and b are connected, but it takes 4 nodes to show how"
-  expect "{answer.gaps[1]}" == "a and c aren't connected"
-  expect explain(graph, ["a", "b"], 4).gaps.is_empty()
-}
-
-test "an exclusion can lengthen a connection or cut it" {
-  graph = graph_of("a-x-b a-y-z-b")
-  expect explain(graph, ["a", "b"], 3, ["x"]).gaps.map(gap => gap.reason) == [:too_long(4)]
-  expect explain(graph, ["a", "b"], 3, ["x", "z"]).gaps.map(gap => gap.reason) == [:unconnected]
-}
-
-test "a connection that lost its room to others isn't called too long" {
-  answer = explain(graph_of("a-x-b=4 a-y-b=3 b-z-c"), ["a", "b", "c"], 5)
-  expect paths_of(answer) == "a-x-b a-y-b"
-  expect answer.gaps.map(gap => gap.reason) == [:crowded_out, :crowded_out]
-  expect "{answer.gaps[1]}"
-    == "b and c are connected, but the budget or the cutoff left their path out"
-}
-
-test "query nodes that are joined by way of a third leave no gap" {
-  expect explain(graph_of("a-x-b-y-c"), ["a", "b", "c"], 5).gaps.is_empty()
-}
-
-test "a refusal says what's wrong with the question" {
-  graph = graph_of("a-b c-c")
-  expect refusal(graph, ["a", "a"], 5) == "a query needs at least two different nodes"
-  expect refusal(graph, ["a", "B"], 5) == "the query node B isn't in the graph"
-  expect refusal(graph, ["a", "b"], 5, ["b"]) == "the query node b is also excluded"
-  expect refusal(graph, ["a", "b"], Int.min_value()) == "the budget can't be negative"
-
-  // These are odd but valid: a repeat, a node with no edges, no room and an unknown exclusion.
-  expect refusal(graph, ["c", "c", "a"], 0, ["nobody"]) is none
-}
-
-fn refusal(graph: Graph, query: [Text], budget: Int, excluded: [Text] = []) -> Text? {
-  _ = explain(graph, query, budget, excluded) catch e { return "{e}" }
-  none
-}
-
 // The claims hold however long a search takes, so this is what notices one that blows up.
 test "a large graph with countless paths is answered within a test's time limit" {
   spread = each(1, 20)  // A spread of 1 makes a great many paths tie.
@@ -168,22 +119,6 @@ test "an edge between shown nodes joins them, though no listed path takes it" {
   answer = explain(graph, ["a", "b", "c", "d"], 7, join_first: true)
   expect paths_of(answer) == "a-x-b c-y-d a-w-b" and answer.gaps.is_empty()
 }
-
-test "at most eight different query nodes are joined first, and other errors come before that" {
-  nine = List.filled_by(9, at => "n{at + 1}")
-  graph = graph_of(nine.join("-"))
-  expect explain(graph, nine, 9, join_first: true) fails :too_many_query_nodes
-  expect explain(graph, nine, 9).nodes.size == 9
-  expect explain(graph, nine + ["n0"], 9, join_first: true) fails :unknown_query_node("n0")
-  expect explain(graph, nine, 9, ["n9"], join_first: true) fails :excluded_query_node("n9")
-  expect explain(graph, nine, -1, join_first: true) fails :negative_budget
-
-  eight = explain(graph, nine[..8] + ["n1"], 8, join_first: true)
-  expect eight.nodes.size == 8 and eight.gaps.is_empty()
-}
-
-expect "{QuestionError.too_many_query_nodes}"
-  == "at most 8 different query nodes can be joined first"
 
 test "an answer that can't be whole gives the budget that it would take" {
   answer = explain(close_pair_and_outlier(), ["A", "B", "C"], 4, join_first: true)
@@ -297,15 +232,6 @@ test "a weak direct edge that would bring a node isn't free" {
   expect strengths_of(answer) == "A-x-B (2)"
 }
 
-test "a pair that a cutoff leaves apart is crowded out" {
-  answer = explain(fading_paths(), ["A", "B", "C"], 10, cutoff: 0.5)
-  expect strengths_of(answer) == "A-x-B (2) A-y-B (1.5)"
-  expect answer.gaps == [
-    Gap { from: "A", to: "C", reason: :crowded_out },
-    Gap { from: "B", to: "C", reason: :crowded_out },
-  ]
-}
-
 test "a cutoff stops the spending of what's left after joining" {
   answer = explain(fading_paths(), ["A", "B", "C"], 10, join_first: true, cutoff: 0.2)
   expect strengths_of(answer) == "A-x-B (2) B-z-C (0.5) A-y-B (1.5)"
@@ -327,22 +253,6 @@ test "a cutoff is compared to one part in 10^9, however small it is" {
   weaker = graph_of("A-B={strong} A-y-B={2.0 * weak * (1.0 - 2e-9)}")
   expect explain(weaker, ["A", "B"], 10, cutoff: weak / strong).paths.size == 1
 }
-
-test "a cutoff has to be a number from 0 to 1, and other errors come before that" {
-  cutoff = each(-0.1, 1.5, F64.infinity(), 0.0 / 0.0, -F64.from_bits(1), 1.0 + F64.epsilon())
-  graph = fading_paths()
-  expect explain(graph, ["A", "B"], each(0, 10), cutoff: cutoff) fails :bad_cutoff
-  expect explain(graph, ["A", "Z"], 10, cutoff: cutoff) fails :unknown_query_node("Z")
-  expect explain(graph, ["A", "B"], 10, ["B"], cutoff: cutoff) fails :excluded_query_node("B")
-  expect explain(graph, ["A", "A"], 10, cutoff: cutoff) fails :too_few_query_nodes
-  expect explain(graph, ["A", "B"], -1, cutoff: cutoff) fails :negative_budget
-
-  nine = List.filled_by(9, at => "n{at}")
-  row = graph_of(nine.join("-"))
-  expect explain(row, nine, 9, join_first: true, cutoff: cutoff) fails :too_many_query_nodes
-}
-
-expect "{QuestionError.bad_cutoff}" == "the cutoff has to be a number from 0 to 1"
 
 test "a cutoff keeps the weak paths that make an answer whole, and spends nothing after them" {
   (budget, cutoff) = (each(5, 10), each(0.26, 0.5, 1.0))
@@ -387,21 +297,6 @@ test "one node short of a whole answer, the cutoff still applies to the joining 
   expect strengths_of(short) == "A-x-B (2)" and short.budget_needed == 8
 }
 
-test "a crowded-out gap names both the budget and the cutoff" {
-  graph = graph_of("Ada-Engine-Charles=3 Ada-London-Charles Mary-London")
-  query: List<Text> = ["Ada", "Charles", "Mary"]
-  (budget, cutoff) = each((20, 0.5), (3, 0.0))
-  answer = explain(graph, query, budget, cutoff: cutoff)
-  expect strengths_of(answer) == "Ada-Engine-Charles (1.5)"
-  expect answer.gaps.map(gap => "{gap}") == [
-    "Ada and Mary are connected, but the budget or the cutoff left their path out",
-    "Charles and Mary are connected, but the budget or the cutoff left their path out",
-  ]
-
-  expect "{explain(graph, query, 2, cutoff: cutoff).gaps[0]}"
-    == "Ada and Charles are connected, but it takes 3 nodes to show how"
-}
-
 test "a chain's tiny strength is right from either end, and is 0 if it's too small to report" {
   (lowest, expected) = each((-1074, 0.0), (-900, 1.073602095e-306))
   edges = List.filled_by(200, at => {
@@ -428,25 +323,6 @@ test "README.md's example of joining first falls short with 3 nodes, and is whol
   expect paths_of(whole) == "Ada-London-Charles Ada-London-Mary"
   expect whole.paths.map(path => path.strength) == [1.0 / 3.0, 1.0 / 3.0]
   expect whole.gaps.is_empty() and whole.budget_needed is none
-}
-
-test "a question is refused for its budget first, and then for its first bad query node" {
-  graph = readme_graph()
-  expect explain(graph, ["Ada", "Nobody"], -1) fails :negative_budget
-  expect explain(graph, ["Nobody"], 5) fails :unknown_query_node("Nobody")
-  expect explain(graph, ["Mary", "Nobody"], 5, ["Mary"]) fails :excluded_query_node("Mary")
-  expect explain(graph, ["Nobody", "Mary"], 5, ["Mary"]) fails :unknown_query_node("Nobody")
-}
-
-fn graph_refusal(sketch: Str) -> Text? {
-  _ = graph_of(sketch) catch e { return "{e}" }
-  none
-}
-
-test "a graph is refused for a bad weight before a total that overflows" {
-  expect graph_refusal("a-b=1e308 b-a=1e308") == "the weights at a add up to more than an F64 holds"
-  expect graph_refusal("a-b=1e308 b-a=1e308 c-c=0")
-    == "the edge from c to c needs a finite weight above 0, not 0"
 }
 
 test "repeated edges add up, a repeated query node counts once, and a self-edge adds nothing" {

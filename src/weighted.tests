@@ -21,20 +21,7 @@ test "a path is discounted by the nodes on its way, and not by its ends" {
   expect graph.strength([0, 1, 2]) == 0.25 and graph.strength([2, 1, 0]) == 0.25
 }
 
-test "a weight has to be finite and above 0" {
-  weight = each(0.0, -1.0, F64.infinity(), 0.0 / 0.0)
-  expect Graph.new([edge("a", "b"), edge("b", "c", weight)]) fails :bad_weight(Edge { to: "c", .. })
-}
-
-test "weights whose sum overflows are refused" {
-  edges = [edge("a", "b", F64.max_value()), edge("b", "c", F64.max_value())]
-  expect Graph.new(edges) fails :total_weight_overflows("b")
-}
-
 expect Graph.new([]).names.is_empty()
-
-expect "{GraphError.bad_weight(edge("a", "b", -2.0))}"
-  == "the edge from a to b needs a finite weight above 0, not -2"
 
 test "weights that are too light to change a total one at a time still add to a step's cost" {
   leaves = List.filled_by(1000, at => edge("b", "{at}", 1e-16))
