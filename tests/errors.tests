@@ -6,10 +6,8 @@ import ./helpers/sketches { fading_paths, graph_of, readme_graph }
 
 test "a weight has to be finite and above 0" {
   weight = each(0.0, -1.0, F64.infinity(), 0.0 / 0.0)
-  expect Graph.new([
-    Edge { from: "a", to: "b" },
-    Edge { from: "b", to: "c", weight },
-  ]) fails :bad_weight(Edge { to: "c", .. })
+  edges = [Edge { from: "a", to: "b" }, Edge { from: "b", to: "c", weight }]
+  expect Graph.new(edges) fails :bad_weight(Edge { to: "c", .. })
 }
 
 test "weights whose sum overflows are refused" {

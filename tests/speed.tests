@@ -3,6 +3,8 @@
 
 import connect { Edge, Graph, explain }
 import random { Rng }
+import /test/shapes { heaviest_first, row }
+import ./helpers/sketches { paths_of }
 
 // All but the last are long and narrow, so that a path's way out and its way back compete for the
 // same nodes.
@@ -36,7 +38,7 @@ fn Weighting.draw(self, edit rng: Rng, distance: Int) -> F64 {
 
 // Every node of these graphs lies on a path between any two others, so a budget with room for them
 // all has to show them all.
-fn show_whole_graph(shape: Shape, weighting: Weighting, seed: Int) {
+fn show_every_node(shape: Shape, weighting: Weighting, seed: Int) {
   var rng = random.new(seed), edges = List<Edge>()
   count = 60
   width = 2 + rng.below(3)
@@ -57,7 +59,7 @@ fn show_whole_graph(shape: Shape, weighting: Weighting, seed: Int) {
 test "small graphs of every shape are answered within a test's limit" {
   shape = each(Shape.all)
   weighting = each(Weighting.all)
-  for seed in 0..4 { show_whole_graph(shape, weighting, seed) }
+  for seed in 0..4 { show_every_node(shape, weighting, seed) }
 }
 
 // `stet test --for 5m` tries new seeds here.
@@ -66,7 +68,7 @@ test "a small graph is answered within a test's limit, for any seed" (
   weighting: Weighting,
   seed: Int,
 ) {
-  show_whole_graph(shape, weighting, seed)
+  show_every_node(shape, weighting, seed)
 }
 
 // Asks with the smallest budget for a whole answer, which leaves joining no room to spare.
@@ -93,4 +95,28 @@ test "eight query nodes are joined on graphs of every shape within a test's limi
   }
 
   join_tightly(edges, List.filled_by(8, at => 125 * at + rng.below(125)))
+}
+
+test "a large graph with countless paths is answered within a test's time limit" {
+  spread = each(1, 20)  // A spread of 1 makes a great many paths tie.
+  var rng = random.new(1), edges = List<Edge>()
+  for row in 0..120 {
+    for column in 0..120 {
+      for to in ["{row + 1},{column}", "{row},{column + 1}"] {
+        edges.push(Edge { from: "{row},{column}", to, weight: F64(1 << rng.below(spread)) })
+      }
+    }
+  }
+
+  answer = explain(Graph.new(edges), ["30,30", "80,90"], 250)
+  expect answer.nodes.size == 250 and answer.gaps.is_empty()
+}
+
+test "a row of entries that each link to the next two is answered within a test's time limit" {
+  answer = explain(Graph.new(heaviest_first(row(30))), ["0", "1"], 30)
+
+  // Each path goes out by the even entries and comes back by the odd ones, one further each time.
+  expect answer.nodes == List.filled_by(30, n => "{n}")
+  expect answer.paths.map(path => path.nodes.size) == List.filled_by(29, n => n + 2)
+  expect paths_of(answer).starts_with("0-1 0-2-1 0-2-3-1 0-2-4-3-1 0-2-4-5-3-1 ")
 }

@@ -3,9 +3,10 @@
 import big { Integer }
 import connect { Edge, Graph, explain }
 import random
-import /test/chains { chain }
+import /test/chains { chain, rival_chains }
 import ./helpers/cases { Case, tolerance }
 import ./helpers/model { checked_answer }
+import ./helpers/sketches { paths_of }
 
 // Every F64 is a whole number of 2^-1074.
 const least_exponent = -1074
@@ -86,6 +87,27 @@ test "a hub's edges count toward a strength, even if each is too light to change
   expect (strength * (2.0 + 1e-12) - 1.0).abs() <= 1e-15
 }
 
+test "a chain's tiny strength is right from either end, and is 0 if it's too small to report" {
+  (lowest, expected) = each((-1074, 0.0), (-900, 1.073602095e-306))
+  edges = List.filled_by(200, at => {
+    Edge { from: "{at}", to: "{at + 1}", weight: F64(1).ldexp(lowest + at) }
+  })
+
+  query: List<Text> = each(["0", "200"], ["200", "0"])
+  answer = explain(Graph.new(edges), query, 300)
+  expect answer.paths.size == 1 and answer.paths[0].nodes.size == 201
+  expect (answer.paths[0].strength - expected).abs() <= expected * 1e-9
+}
+
+test "weights may be as far apart as an F64 allows" {
+  edges = [("a", "x", 1e300), ("x", "b", 1e-300), ("a", "y", 1e-301), ("y", "b", 1e300)]
+  graph = Graph.new(edges.map(((from, to, weight)) => Edge { from, to, weight }))
+  answer = explain(graph, ["a", "b"], 4)
+  expect paths_of(answer) == "a-x-b a-y-b"
+  expect (answer.paths[0].strength / 1e-300 - 1.0).abs() < 1e-9
+  expect (answer.paths[1].strength / 1e-301 - 1.0).abs() < 1e-9
+}
+
 test "slight differences add up along a path" {
   // Each node on one chain leaks so little to a leaf that no single step shows it. Between them
   // they outweigh that chain's better first edge, by a few times the tolerance.
@@ -98,4 +120,11 @@ test "slight differences add up along a path" {
   edges = leaky + leaves + chain("a", "b", "sound", inner)
   answer = checked_answer(Case { edges, query: ["a", "b"], budget: inner + 2, excluded: [] })
   expect answer.nodes[1] == "sound.0"
+}
+
+test "paths of 20,000 nodes are told apart by a few parts in 10^9, at any scale of weights" {
+  scale = each(1.0, 0.7e300, 3e-290)
+  (head_start, winner) = each((5e-9, "second.0"), (23e-9, "first.0"))
+  graph = Graph.new(rival_chains(20_000, scale, head_start))
+  expect explain(graph, ["a", "b"], 20_002, join_first: each(false, true)).nodes[1] == winner
 }
