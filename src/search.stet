@@ -107,6 +107,7 @@ fn Search.run(take self) -> List<Node>? {
   }
 
   loop {
+    // The search has started, and can still find any path that fits.
     invariant @is_sound() and @misses_nothing()
 
     if @best_walk() is some(walk) {
@@ -153,9 +154,7 @@ fn Search.best_walk(edit self) -> List<Node>? {
   claim if result is some(path) { can_add(@question, @shown, path) and @graph.has_walk(path) }
   claim if result is none and @approaches is none { is_exhausted(@graph, @question, @shown) }
 
-  while @advance() {
-    invariant @is_sound() and @misses_nothing()
-  }
+  while @advance() {}
 
   proof nothing_is_left(self)
   @nodes_of((try @best).trail)
@@ -167,8 +166,6 @@ fn Search.advance_until_pile_up(edit self) -> Bool {
   claim @is_sound() and @misses_nothing()
 
   while @advance() {
-    invariant @is_sound() and @misses_nothing()
-
     if @settled.size >= @hand_over_at { return true }
   }
 

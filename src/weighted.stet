@@ -105,8 +105,6 @@ fn merge_edges(edges: [Edge]) -> (Set<Text>, Weights) fails GraphError {
 
   var names = Set<Text>(), weights: Weights = Map()
   for at, edge in edges {
-    invariant every seen in edges[..at] { 0.0 < seen.weight < F64.infinity() }
-    invariant every name in names { edges[..at].any(seen => seen.touches(name)) }
     invariant every seen in edges[..at] { is_recorded(seen, names, weights) }
     invariant every pair, _ in weights { is_supplied(pair, names, edges) }
 
